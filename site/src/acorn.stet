@@ -1,0 +1,92 @@
+// How an acorn dries, and which holes it fits as it does.
+import json { Json }
+import ./calendar { Day, first_ripe_day, is_ripe, last_ripe_day }
+
+// An acorn loses one step of girth a day, and a hole grips over a range of twenty steps.
+pub const fresh_girth = 80
+pub const grip = 20
+
+pub type Girth = Int where 0 <= it <= fresh_girth
+
+// Size and color go together, so a hole's width is named for the color of the acorns that fit it.
+pub table Width | girth: Girth {
+  green         | 80
+  gold          | 60
+  russet        | 40
+  brown         | 20
+}
+
+pub Width is Json
+
+// The harvest comes in four pickings, one for each color of the ripe picture. The rest between them
+// leaves out just those acorns that would change color during the ripe days.
+pub const days_in_picking = grip - (last_ripe_day - first_ripe_day)
+
+pub type PickingDay = Int where 0 <= it <= first_ripe_day and it % grip < days_in_picking
+
+pub data Acorn { picked: PickingDay }
+pub Acorn is Json
+
+pub fn Acorn.girth(self, day: Day) -> Girth {
+  (fresh_girth - (day - @picked)).clamp(0, fresh_girth)
+}
+
+pub fn Acorn.fits(self, width: Width, day: Day) -> Bool {
+  @picked <= day and width.girth - grip < @girth(day) <= width.girth
+}
+
+pub fn Acorn.color(self, day: Day) -> Width {
+  match @girth(day) {
+    61..=80 => :green
+    41..=60 => :gold
+    21..=40 => :russet
+    else => :brown
+  }
+}
+
+// The acorn on top of the basket.
+pub fn freshest(day: Day) -> Acorn {
+  claim if calendar.is_harvest(day) { result.fits(:green, day) }
+
+  picking_began = day - day % grip
+  Acorn { picked: min(min(day, picking_began + days_in_picking - 1), first_ripe_day) }
+}
+
+// The acorns that will fill `count` holes of one width on the ripe days. They're spread from the
+// last day of their picking to the first, so that the picture fills in and thins out little by
+// little.
+pub fn crop_for(width: Width, count: Size) -> List<Acorn> {
+  claim result.size == count
+  claim every acorn in result { acorn.fits(width, first_ripe_day) }
+
+  List.filled_by(count, i => {
+    days_early = i * (days_in_picking - 1) / max(count - 1, 1)
+    Acorn { picked: last_to_ripen(width).picked - days_early }
+  })
+}
+
+// The youngest acorn that has this color on the ripe days.
+pub fn last_to_ripen(width: Width) -> Acorn {
+  claim every day: Day {
+    if is_ripe(day) { result.fits(width, day) }
+  }
+
+  Acorn { picked: first_ripe_day - (fresh_girth - width.girth) }
+}
+
+pub proof fn arrives_fat_and_green(acorn: Acorn) {
+  claim acorn.girth(acorn.picked) == fresh_girth and acorn.color(acorn.picked) == :green
+}
+
+pub proof fn only_shrinks(acorn: Acorn, day: Day, later: Day) {
+  claim if day <= later { acorn.girth(later) <= acorn.girth(day) }
+  claim if day <= later { acorn.color(later).girth <= acorn.color(day).girth }
+}
+
+pub proof fn has_the_color_of_its_hole(acorn: Acorn, width: Width, day: Day) {
+  claim if acorn.fits(width, day) { acorn.color(day) == width }
+}
+
+pub proof fn holds_through_the_ripe_days(acorn: Acorn, width: Width, day: Day) {
+  claim if is_ripe(day) { acorn.fits(width, day) == acorn.fits(width, first_ripe_day) }
+}

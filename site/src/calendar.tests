@@ -1,0 +1,12 @@
+expect date_of(0) == "1 September"
+expect date_of(first_ripe_day) == "15 November"
+expect date_of(last_ripe_day) == "19 November"
+expect date_of(sprouting_day) == "21 March"
+expect date_of(364) == "31 August"
+
+test "each month has its usual length" {
+  var lengths = Map<Month, Int>()
+  for day in 0..days_in_year { lengths.get_or_insert(month_of(day), 0) += 1 }
+
+  expect lengths.values() == [30, 31, 30, 31, 31, 28, 31, 30, 31, 30, 31, 31]
+}
