@@ -1,15 +1,21 @@
 // The oak and its rules. Only this file can change one, so the claims here hold for the whole page.
 import json { Json }
 import ./acorn { Acorn, Width, freshest }
-import ./calendar { Day, is_harvest }
+import ./calendar { Day, days_in_year, is_harvest, is_ripe }
 import ./grid { Cell }
+import ./ground { Ground, Spot }
 
 pub type Picture = Map<Cell, Width>
 
+pub type Place = basket | hole(Cell) | ground(Spot)
+pub data Move { acorn: Acorn, from: Place, to: Place }
+
 pub type Oak {
+  pub readonly year: Int = 1,
   pub readonly day: Day = 0,
   pub readonly holes: Picture = Map(),
   pub readonly acorns: Map<Cell, Acorn> = Map(),
+  pub readonly ground: Ground = Ground(),
 }
   // Every acorn in the tree is in a hole that it fits.
   claim every cell, acorn in @acorns { @holes.get(cell) is some(width) and acorn.fits(width, @day) }
@@ -61,4 +67,115 @@ pub fn Oak.press(edit self, cell: Cell) -> Bool {
   if @refusal_to_press(cell) is not none { return false }
   @acorns[cell] = freshest(@day)
   true
+}
+
+// Goes on to the next day, and returns the moves that it brings.
+pub fn Oak.pass_day(edit self) -> List<Move> {
+  // Holes never close or change.
+  claim identical(@holes, old @holes)
+
+  // An acorn stays put exactly as long as it fits.
+  claim every cell, acorn in old @acorns {
+    (@acorns.get(cell) == acorn) == (@holes.get(cell) is some(width) and acorn.fits(width, @day))
+  }
+
+  // Time only runs forward for an acorn, since none is left when the calendar starts over.
+  claim @day == old @day + 1
+    or (@day == 0 and (old @acorns).is_empty() and @ground.fallen.is_empty())
+
+  // No acorn is lost or made up on the way: it's in the tree or under it.
+  claim if @day != 0 and @day != calendar.sprouting_day {
+    @acorns.size + @ground.fallen.size == old @acorns.size + old @ground.fallen.size
+  }
+
+  // Nothing loosens between one ripe day and the next.
+  claim if is_ripe(old @day) and is_ripe(@day) {
+    every cell, acorn in old @acorns { @acorns.get(cell) == acorn }
+  }
+
+  loose = @dry_overnight()
+  @rehouse_all(loose)
+}
+
+// Whether this is the oak `before` on the same day, with every acorn that it had still in place.
+spec fn Oak.adds_to(self, before: Oak) -> Bool {
+  @day == before.day
+    and identical(@holes, before.holes)
+    and every cell, acorn in before.acorns { @acorns.get(cell) == acorn }
+}
+
+// Turns the calendar, and takes out the acorns that no longer fit.
+fn Oak.dry_overnight(edit self) -> Map<Cell, Acorn> {
+  claim @day == (old @day + 1) % days_in_year and identical(@holes, old @holes)
+  claim every cell, acorn in old @acorns {
+    if @holes.get(cell) is some(width) and acorn.fits(width, @day) { @acorns.get(cell) == acorn }
+  }
+
+  claim @acorns.size + result.size == old @acorns.size
+
+  tomorrow: Day = (@day + 1) % days_in_year
+  var snug = Map<Cell, Acorn>(), loose = Map<Cell, Acorn>()
+  for cell, acorn in @acorns {
+    invariant snug.size + loose.size + _rest.size() == @acorns.size
+    invariant every other: Cell {
+      if _rest.has(other) { not snug.has(other) and not loose.has(other) }
+    }
+
+    if @holes.get(cell) is some(width) and acorn.fits(width, tomorrow) {
+      snug[cell] = acorn
+    } else {
+      loose[cell] = acorn
+    }
+  }
+
+  if tomorrow == 0 { @year += 1 }
+  @day = tomorrow
+  @acorns = snug
+  @ground.begin_day(tomorrow)
+  loose
+}
+
+fn Oak.rehouse_all(edit self, loose: Map<Cell, Acorn>) -> List<Move> {
+  claim @adds_to(old self)
+  claim @acorns.size + @ground.fallen.size
+    == old @acorns.size + old @ground.fallen.size + loose.size
+
+  freed = Set.of(loose.keys())
+  var moves = List<Move>()
+  for cell, acorn in loose {
+    invariant @adds_to(old self) and moves.size + _rest.size() == loose.size
+    invariant @acorns.size + @ground.fallen.size
+      == old @acorns.size + old @ground.fallen.size + moves.size
+
+    moves.push(Move { acorn, from: :hole(cell), to: @rehouse(acorn, cell, freed) })
+  }
+
+  moves
+}
+
+// Puts a loose acorn in a hole that grips it, or lets it drop, and returns where it went.
+fn Oak.rehouse(edit self, acorn: Acorn, from: Cell, freed: Set<Cell>) -> Place {
+  // It only drops if every hole that it would fit is taken.
+  claim (result is :ground(_))
+    == every cell, width in @holes { old @acorns.has(cell) or not acorn.fits(width, @day) }
+
+  cell = @best_hole(acorn, from, freed) else return :ground(@ground.receive(acorn, from))
+  @acorns[cell] = acorn
+  :hole(cell)
+}
+
+// The nearest empty hole that fits. One that was freed today comes before any other, which is what
+// links the day's moves into chains.
+fn Oak.best_hole(self, acorn: Acorn, near: Cell, freed: Set<Cell>) -> Cell? {
+  claim if result is some(cell) { @has_room(cell, acorn) }
+  claim if result is none {
+    every cell, _ in @holes { not @has_room(cell, acorn) }
+  }
+
+  fitting = @holes.keys().filter(cell => @has_room(cell, acorn))
+  fitting.min_by(cell => (not freed.has(cell), grid.distance_squared(cell, near)))
+}
+
+fn Oak.has_room(self, cell: Cell, acorn: Acorn) -> Bool {
+  not @acorns.has(cell) and @holes.get(cell) is some(width) and acorn.fits(width, @day)
 }
