@@ -1,6 +1,6 @@
 // The oak and its rules. Only this file can change one, so the claims here hold for the whole page.
 import json { Json }
-import ./acorn { Acorn, Width, freshest }
+import ./acorn { Acorn, Width, crop_for, freshest, last_to_ripen }
 import ./calendar { Day, days_in_year, is_harvest, is_ripe }
 import ./grid { Cell }
 import ./ground { Ground, Spot }
@@ -9,6 +9,10 @@ pub type Picture = Map<Cell, Width>
 
 pub type Place = basket | hole(Cell) | ground(Spot)
 pub data Move { acorn: Acorn, from: Place, to: Place }
+
+pub fn Place.cell(self) -> Cell? {
+  if self is :hole(cell) { cell } else { none }
+}
 
 pub type Oak {
   pub readonly year: Int = 1,
@@ -97,6 +101,22 @@ pub fn Oak.pass_day(edit self) -> List<Move> {
   @rehouse_all(loose)
 }
 
+// Passes a day, after which the woodpecker presses in the acorns that the picture needs.
+pub fn Oak.pass_day_with_help(edit self) -> List<Move> {
+  claim identical(@holes, old @holes)
+  claim every cell, acorn in old @acorns {
+    (@acorns.get(cell) == acorn) == (@holes.get(cell) is some(width) and acorn.fits(width, @day))
+  }
+
+  // Any picture comes right on the ripe days, however late it was drilled.
+  claim if is_ripe(@day) { @is_whole() }
+
+  var moves = @pass_day()
+  if is_ripe(@day) { @fill_gaps(edit moves) } else if is_harvest(@day) { @stock(edit moves) }
+
+  moves
+}
+
 // Whether this is the oak `before` on the same day, with every acorn that it had still in place.
 spec fn Oak.adds_to(self, before: Oak) -> Bool {
   @day == before.day
@@ -162,6 +182,46 @@ fn Oak.rehouse(edit self, acorn: Acorn, from: Cell, freed: Set<Cell>) -> Place {
   cell = @best_hole(acorn, from, freed) else return :ground(@ground.receive(acorn, from))
   @acorns[cell] = acorn
   :hole(cell)
+}
+
+// An acorn that has no hole today goes on drying in the basket, and may fit one later.
+fn Oak.stock(edit self, edit moves: List<Move>) {
+  claim @adds_to(old self)
+
+  freed = Set.of(moves.filter_map(move => move.from.cell()))
+  for i, acorn in @missing_acorns() {
+    invariant @adds_to(old self)
+
+    // These strides scatter the acorns over the trunk.
+    near = (@day * 197 + i % grid.cell_count * 89) % grid.cell_count
+    cell = @best_hole(acorn, near, freed) else continue
+    @acorns[cell] = acorn
+    moves.push(Move { acorn, from: :basket, to: :hole(cell) })
+  }
+}
+
+// The acorns that the ripe picture needs, and that have been picked but aren't in the tree.
+fn Oak.missing_acorns(self) -> List<Acorn> {
+  var missing = Width.all.flat_map(width => crop_for(width, @holes_of(width)))
+  missing.retain(acorn => acorn.picked <= @day)
+  for _, acorn in @acorns {
+    if missing.find(acorn) is some(at) { _ = missing.swap_remove(at) }
+  }
+
+  missing
+}
+
+fn Oak.fill_gaps(edit self, edit moves: List<Move>) {
+  proved require is_ripe(@day)
+  claim @adds_to(old self)
+  claim every cell, _ in @holes { @acorns.has(cell) }
+
+  for cell, width in @holes {
+    if @acorns.has(cell) { continue }
+    acorn = last_to_ripen(width)
+    @acorns[cell] = acorn
+    moves.push(Move { acorn, from: :basket, to: :hole(cell) })
+  }
 }
 
 // The nearest empty hole that fits. One that was freed today comes before any other, which is what

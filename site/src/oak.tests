@@ -61,3 +61,48 @@ test "an acorn takes the nearest hole, unless an older one has just freed anothe
   _ = oak.press(1)
   expect moves_on(edit oak, 40) == [(:hole(4), :hole(0)), (:hole(1), :hole(4))]
 }
+
+test "with no wide holes, acorns dry in the basket until they fit" {
+  var oak = oak_with([:brown, :brown]), pressed_on = List<Int>()
+  for day in 1..100 {
+    if oak.pass_day_with_help().any(move => move.from == :basket) { pressed_on.push(day) }
+  }
+
+  expect pressed_on == [60, 75]
+}
+
+type Step = drill(Cell, Width) | press_all | wait(days: u8, is_helped: Bool)
+
+// Makes the moves one at a time on a plain map of the acorns.
+fn replay(take acorns: Map<Cell, Acorn>, moves: [Move], holes: Picture) -> Map<Cell, Acorn> {
+  for move in moves {
+    if move.from is :hole(from) { expect acorns.swap_remove(from) == move.acorn }
+  }
+
+  for move in moves {
+    :hole(to) = move.to else continue
+    expect not acorns.has(to)
+    if move.from is :hole(from) {
+      expect (holes.get(to)?.girth else 99) < (holes.get(from)?.girth else 0)
+    }
+
+    acorns[to] = move.acorn
+  }
+
+  acorns
+}
+
+test "the day's moves tell all that happened, and each is to a tighter hole" (steps: List<Step>) {
+  var oak = oak_with([:green, :green, :gold])
+  for step in steps {
+    match step {
+      :drill(cell, width) => _ = oak.drill(cell, width)
+      :press_all => for cell in oak.holes.keys() { _ = oak.press(cell) }
+      :wait(days, is_helped) => for _ in 0..days / 4 {
+        before = copy oak.acorns
+        moves = if is_helped { oak.pass_day_with_help() } else { oak.pass_day() }
+        expect replay(before, moves, oak.holes) == oak.acorns
+      }
+    }
+  }
+}
