@@ -35,8 +35,10 @@ pub fn Acorn.fits(self, width: Width, day: Day) -> Bool {
   @picked <= day and width.girth - grip < @girth(day) <= width.girth
 }
 
-pub fn Acorn.color(self, day: Day) -> Width {
-  match @girth(day) {
+pub fn Acorn.color(self, day: Day) -> Width { color_at(@girth(day)) }
+
+pub fn color_at(girth: Girth) -> Width {
+  match girth {
     61..=80 => :green
     41..=60 => :gold
     21..=40 => :russet

@@ -1,6 +1,8 @@
 // The pictures that a new visitor finds already drilled, written as pattern.stet reads them. Each
 // has at least as many holes of one width as of the next tighter one, so that every acorn can go in
 // green and travel the whole chain.
+import ./oak { Oak }
+import ./pattern
 
 pub const owl = """
   . . . . . . . . . . . . . . . . . . . . .
@@ -53,3 +55,15 @@ pub const sunflower = """
    . . . g g g g g g g g g g g g g g . . .
   . . . . . . g g g . g . g g g . . . . . .
   """
+
+pub fn oak_with(starter: Str) -> Oak {
+  Oak(pattern.read(starter) else panic("a starter has a letter for every cell"))
+}
+
+// A first visit begins on 15 October, when the picture is taking shape and the bird is busy.
+pub fn first_oak() -> Oak {
+  var first = oak_with(owl)
+  for _ in 0..44 { _ = first.pass_day_with_help() }
+
+  first
+}

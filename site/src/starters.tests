@@ -1,9 +1,7 @@
 import ./calendar { days_in_year }
-import ./oak { Oak }
-import ./pattern
 
 test "a starter takes one green acorn for each hole, and is whole for just five days" {
-  var oak = Oak(pattern.read(each(owl, sunflower)) else panic("unreadable"))
+  var oak = oak_with(each(owl, sunflower))
   var whole_days = List<Int>(), pressed = 0
   for day in 1..days_in_year {
     for move in oak.pass_day_with_help() {

@@ -1,0 +1,30 @@
+import json
+import test_tabs { BrowserTab, css, open_blank_tab }
+import ./acorn { Width }
+import ./oak { Oak }
+
+// An oak with these holes along its top row, where they're at x = 60, 90, 120… and y = 190.
+pub fn oak_on(day: Int, widths: [Width]) -> Oak {
+  var tree = Oak()
+  for cell, width in widths { _ = tree.drill(cell, width) }
+  for _ in 0..day { _ = tree.pass_day_with_help() }
+
+  tree
+}
+
+pub fn open_with(tree: Oak) -> BrowserTab {
+  tab = open_blank_tab()
+  tab.store(:local, "oak", json.encode(tree))
+  tab.set_frame_rate(10)
+  tab.visit("/")
+  tab
+}
+
+// How many of the matches are green, gold, russet and brown.
+pub fn by_color(tab: BrowserTab, selector: Str) -> List<Int> {
+  Width.all.map(width => tab.count(css("{selector}.{width.name}")))
+}
+
+pub fn has_acorn(tab: BrowserTab, selector: Str, x: Int, y: Int) -> Bool {
+  tab.count(css("{selector}[transform^='translate({x} {y})']")) == 1
+}
