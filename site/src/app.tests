@@ -1,4 +1,4 @@
-import test_tabs { becomes_true, css, open_tab }
+import test_tabs { becomes_true, css, open_tab, wait }
 import ./helpers { by_color, has_acorn, oak_on, open_with }
 
 with test_tabs
@@ -21,4 +21,42 @@ test "an acorn is drawn in its hole, smaller and yellower as the days pass" {
   expect (tab.attribute(nut, "transform") else "").contains("scale(1.43)")
   expect becomes_true(10s, () => tab.attribute(nut, "fill") == "hsl(88 61% 39%)")
   expect (tab.attribute(nut, "transform") else "").contains("scale(1.345)")
+}
+
+test "a loose acorn rattles, is carried off, and settles in a tighter hole" {
+  tab = open_with(oak_on(74, [:green, :gold]))
+  expect has_acorn(tab, ".set .green", 60, 190)
+  expect becomes_true(1s, () => has_acorn(tab, ".rattling .gold", 60, 190))
+  expect tab.count(css(".set .acorn")) == 0
+  expect becomes_true(1s, () => tab.count(css(".airborne .gold")) == 1)
+  expect tab.count(css(".rattling")) == 0
+  expect becomes_true(1s, () => has_acorn(tab, ".set .gold", 90, 190))
+
+  // A younger acorn takes the place that it left.
+  expect becomes_true(3s, () => has_acorn(tab, ".set .green", 60, 190))
+}
+
+test "the last acorn drops, sprouts where it lay, and leaves its hole for the next harvest" {
+  tab = open_with(oak_on(94, [:green]))
+  expect becomes_true(2s, () => tab.count(css(".airborne .acorn")) == 1)
+  expect tab.count(css(".fallen .acorn, .basket")) == 0
+  wait(1s)
+  expect has_acorn(tab, ".fallen .acorn", 10, 884)
+  expect becomes_true(30s, () => has_acorn(tab, ".sapling", 10, 884))
+  expect tab.count(css(".fallen .acorn")) == 0
+  expect becomes_true(2m, () => has_acorn(tab, ".set .green", 60, 190))
+  expect tab.count(css(".basket")) == 1
+}
+
+test "as the picture thins, every acorn is drawn once in every frame" {
+  tab = open_with(oak_on(79, [:green, :green, :gold, :gold, :russet, :brown, :brown]))
+  drawn = css(".set .acorn, .rattling .acorn, .airborne .acorn, .fallen .acorn")
+
+  // Seven are in the tree, and one dropped in October for want of a second russet hole.
+  always(
+    () => tab.count(drawn) == 8,
+    () => {
+      expect becomes_true(70s, () => tab.count(css(".fallen .acorn")) == 8)
+    },
+  )
 }

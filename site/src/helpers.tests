@@ -28,3 +28,11 @@ pub fn by_color(tab: BrowserTab, selector: Str) -> List<Int> {
 pub fn has_acorn(tab: BrowserTab, selector: Str, x: Int, y: Int) -> Bool {
   tab.count(css("{selector}[transform^='translate({x} {y})']")) == 1
 }
+
+pub const trunk = "The oak's trunk"
+
+pub fn click_at(tab: BrowserTab, x: F64, y: F64) {
+  tab.point_at(trunk, x, y)
+  tab.pointer_down()
+  tab.pointer_up()
+}

@@ -10,14 +10,22 @@ pub view Mosaic() {
 }
 
 view Holes() {
+  live undrilled = Set.of(world.bird.undrilled())
+
   <g class="holes">
-    for cell, width in world.tree.holes { <Hole at={center_of(cell)} width={width}/> }
+    for cell, width in world.tree.holes {
+      if @undrilled.has(cell) {
+        <path class="chalk" d="M{center_of(cell).svg()}m-6-6l12 12m0-12l-12 12"/>
+      } else {
+        <Hole at={center_of(cell)} width={width}/>
+      }
+    }
   </g>
 }
 
 view SetAcorns() {
   <g class="set">
-    for cell, acorn in world.tree.acorns {
+    for cell, acorn in world.settled {
       <SetNut at={center_of(cell)} girth={acorn.girth(world.day)}/>
     }
   </g>

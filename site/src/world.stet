@@ -1,8 +1,12 @@
 // The oak that's on the page, and the clock that drives it.
 import storage
+import ./acorn { Acorn, Width, freshest }
 import ./calendar { is_harvest, is_ripe }
-import ./oak { Oak }
+import ./chains { in_chains }
+import ./grid { Cell }
+import ./oak { Move, Oak }
 import ./starters
+import ./woodpecker { Woodpecker, chore_for }
 
 // The saved oak is the only one. When another tab changes it, this tab stops its clock and watches.
 live saved = storage.slot("oak", starters.first_oak(), on.outside_change: stand_by())
@@ -10,6 +14,22 @@ live saved = storage.slot("oak", starters.first_oak(), on.outside_change: stand_
 pub live tree = @saved.value
 pub live day = @tree.day
 pub var is_playing = true
+pub var is_helped = true
+pub var bird = Woodpecker()
+
+// A day's moves are all made at dawn, so the oak is ahead of what the bird has shown. These are the
+// acorns that can be seen to have arrived, in the trunk and on the ground.
+live unfinished = @bird.unfinished()
+pub live settled = without_moves(@tree.acorns, @unfinished)
+
+pub live landed =
+  @tree.ground.fallen.filter(fallen => not @unfinished.any(move => move.to == :ground(fallen.spot)))
+
+fn without_moves(take acorns: Map<Cell, Acorn>, moves: [Move]) -> Map<Cell, Acorn> {
+  awaited = Set.of(moves.filter_map(move => move.to.cell()))
+  acorns.retain((cell, _) => not awaited.has(cell))
+  acorns
+}
 
 // How long the present day has lasted.
 var day_seconds = 0.0
@@ -25,10 +45,12 @@ task keep_time {
   }
 }
 
+// A pause only stops the calendar, so the bird still finishes its chores.
 fn advance(seconds: F64) {
+  _ = @bird.advance(seconds)
   if not @is_playing { return }
   @day_seconds += seconds
-  if @day_seconds >= least_seconds_in_day(@tree) { begin_day() }
+  if @bird.is_done() and @day_seconds >= least_seconds_in_day(@tree) { begin_day() }
 }
 
 // The ripe days linger, and the empty months hurry by.
@@ -39,7 +61,28 @@ fn least_seconds_in_day(tree: Oak) -> F64 {
 
 fn begin_day() {
   @day_seconds = 0.0
-  _ = @saved.change(it => it.pass_day_with_help())
+  helps = @is_helped
+  moves = @saved.change(it => if helps { it.pass_day_with_help() } else { it.pass_day() })
+  for move in in_chains(moves) { @bird.add(chore_for(move)) }
 }
 
-fn stand_by() { @is_playing = false }
+fn stand_by() {
+  @is_playing = false
+  @bird = Woodpecker()
+}
+
+pub fn toggle_help() { @is_helped = not @is_helped }
+
+pub fn drill(cell: Cell, width: Width) {
+  if @tree.holes.has(cell) { return }
+  if @saved.change(it => it.drill(cell, width)) { @bird.add(:drill(cell)) }
+}
+
+pub fn press(cell: Cell) {
+  if @tree.refusal_to_press(cell) is not none or not @saved.change(it => it.press(cell)) { return }
+  move = Move { acorn: freshest(@day), from: :basket, to: :hole(cell) }
+
+  // If the bird has yet to drill or empty that hole, the acorn waits its turn.
+  is_blocked = @bird.undrilled().has(cell) or @bird.rattling().any(loose => loose.from == move.to)
+  if is_blocked { @bird.add(:toss(move)) } else { @bird.launch(move) }
+}

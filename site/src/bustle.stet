@@ -1,0 +1,41 @@
+// All that moves from frame to frame: the bird, and the acorns that are between holes.
+import ./acorn_art { Nut, lean_at }
+import ./bird_art { Bird }
+import ./scenery { Layer }
+import ./stage { point_of }
+import ./world
+
+pub view Bustle() {
+  <Layer>
+    <Rattling/>
+    <Airborne/>
+    <Bird beak={world.bird.beak} faces_left={world.bird.faces_left} pose={world.bird.pose()}/>
+  </Layer>
+}
+
+view Rattling() {
+  live moves = world.bird.rattling()
+
+  for move in @moves key move.from.cell() {
+    at = point_of(move.from)
+    <g class="rattling" style.transform-origin="{at.x}px {at.y}px">
+      <circle class="ripple" cx={at.x} cy={at.y} r="17"/>
+      <Nut at={at} girth={move.acorn.girth(world.day)} turn={lean_at(at)}/>
+    </g>
+  }
+}
+
+view Airborne() {
+  <g class="airborne">
+    for i, flight in world.bird.flights key i {
+      <Nut
+        at={flight.point()}
+        girth={flight.move.acorn.girth(world.day)}
+        turn={flight.share * 360.0}
+      />
+    }
+    if world.bird.carried() is some(move) {
+      <Nut at={world.bird.beak} girth={move.acorn.girth(world.day)}/>
+    }
+  </g>
+}

@@ -1,0 +1,114 @@
+// What the person is doing: the tool that they've chosen, and the stroke that they're making with
+// it.
+import ./acorn { Width }
+import ./grid { Cell, Direction }
+import ./oak { Refusal }
+import ./stage { Point, cell_under }
+import ./world
+
+pub type Tool = drill(Width) | press
+
+// A finger has to move this far, or lift, before it counts. Until then it may be the start of a
+// pinch, and a hole that's drilled by accident is there for good.
+const finger_slack = 12.0
+
+// A fast stroke is followed in steps of this length, so that it skips no cell.
+const stroke_step = 10.0
+
+data Stroke { pointer: Int, at: Point, has_begun: Bool = false }
+
+pub var tool = Tool.drill(:green)
+pub var is_mirrored = false
+pub var aim: Cell? = none
+
+// Why the latest acorn wouldn't go in. It's forgotten after a few seconds.
+pub var refusal: Refusal? = none
+
+var stroke: Stroke? = none
+
+pub live aimed_cells: List<Cell> = if @aim is some(cell) { with_mirror_image(cell) } else { [] }
+
+pub fn choose(tool: Tool) {
+  @tool = tool
+  @refusal = none
+}
+
+pub fn toggle_mirror() { @is_mirrored = not @is_mirrored }
+
+pub fn pointer_down(event: PointerEvent) {
+  if event.button != 0 or (@stroke is some(stroke) and stroke.pointer != event.id) {
+    return let_go()
+  }
+
+  @stroke = Stroke { pointer: event.id, at: point_in_scene(event) }
+  if not event.touch { extend_stroke(point_in_scene(event)) }
+}
+
+pub fn pointer_move(event: PointerEvent) {
+  point = point_in_scene(event)
+  @aim = cell_under(point)
+  if @stroke is some(stroke) and stroke.pointer == event.id {
+    if stroke.has_begun or point.distance_to(stroke.at) > finger_slack { extend_stroke(point) }
+  }
+}
+
+pub fn pointer_up() {
+  if @stroke is some(stroke) and not stroke.has_begun { extend_stroke(stroke.at) }
+  @stroke = none
+}
+
+pub fn let_go() {
+  @stroke = none
+  @aim = none
+}
+
+// The first arrow key aims at the middle of the trunk.
+pub fn move_aim(direction: Direction) {
+  @aim = if @aim is some(cell) { grid.neighbor(cell, direction) } else { grid.cell_count / 2 }
+}
+
+pub fn work_at_aim() {
+  if @aim is some(cell) { begin_work_at(cell) }
+}
+
+fn point_in_scene(event: PointerEvent) -> Point {
+  Point(event.x, event.y) * (stage.width / event.width)
+}
+
+fn extend_stroke(to: Point) {
+  last = copy @stroke else return
+  if not last.has_begun and cell_under(last.at) is some(cell) { begin_work_at(cell) }
+  steps = (last.at.distance_to(to) / stroke_step).ceil().to_int_clamped(0, 500)
+  for step in 1..=steps {
+    if cell_under(last.at.toward(to, F64(step) / F64(steps))) is some(cell) { work_at(cell) }
+  }
+
+  @stroke = Stroke { ..last, at: to, has_begun: true }
+}
+
+// Only a stroke's first cell gets an explanation, since a sweep is bound to cross other holes.
+fn begin_work_at(cell: Cell) {
+  if @tool == :press { explain(world.tree.refusal_to_press(cell)) }
+  work_at(cell)
+}
+
+fn work_at(aimed: Cell) {
+  for cell in with_mirror_image(aimed) {
+    match @tool {
+      :drill(width) => world.drill(cell, width)
+      :press => world.press(cell)
+    }
+  }
+}
+
+fn with_mirror_image(cell: Cell) -> List<Cell> {
+  if @is_mirrored and grid.mirrored(cell) != cell { [cell, grid.mirrored(cell)] } else { [cell] }
+}
+
+action explain(refusal: Refusal?) {
+  restart if running
+
+  @refusal = refusal
+  await sleep(4s)
+  @refusal = none
+}

@@ -1,0 +1,96 @@
+import test_tabs { BrowserTab, css, wait }
+import ./helpers { by_color, click_at, has_acorn, oak_on, open_with, trunk }
+
+with test_tabs
+
+fn has_hole(tab: BrowserTab, color: Str, x: Int, y: Int) -> Bool {
+  tab.count(css(".holes .hole.{color}[cx='{x}'][cy='{y}']")) == 1
+}
+
+test "a click leaves a chalk mark, where the bird then drills a hole of the chosen width" {
+  tab = open_with(oak_on(100, []))
+  tab.click("Narrow, for russet")
+  click_at(tab, 124, 246)
+  expect tab.count(css(".chalk")) == 1 and tab.count(css(".holes .hole")) == 0
+  wait(2s)
+  expect tab.count(css(".chalk")) == 0 and has_hole(tab, "russet", 120, 242)
+  expect tab.texts(css(".tally")) == ["0 of 0 full", "0 of 0 full", "0 of 1 full", "0 of 0 full"]
+}
+
+test "a hole outlasts a second drilling, and a reload before the bird gets there" {
+  tab = open_with(oak_on(100, [:brown]))
+  click_at(tab, 60, 190)
+  click_at(tab, 90, 190)
+  click_at(tab, 360, 100)
+  tab.reload()
+  expect by_color(tab, ".holes .hole") == [1, 0, 0, 1] and has_hole(tab, "brown", 60, 190)
+}
+
+test "a quick drag drills every cell on its way, and stops when it's let go" {
+  tab = open_with(oak_on(100, []))
+  tab.click("Mirror left and right")
+  tab.point_at(trunk, 60, 190)
+  tab.pointer_down()
+  tab.point_at(trunk, 180, 190)
+  tab.pointer_up()
+  tab.point_at(trunk, 300, 190)
+  wait(5s)
+  expect by_color(tab, ".holes .hole") == [10, 0, 0, 0]
+  expect has_hole(tab, "green", 150, 190) and has_hole(tab, "green", 570, 190)
+}
+
+test "a tap drills, but a pinch or an interrupted touch doesn't" {
+  tab = open_with(oak_on(100, []))
+  tab.finger_down(trunk, 120, 190)
+  tab.finger_down(trunk, 240, 190, finger: 2)
+  tab.finger_up()
+  tab.finger_up(finger: 2)
+  tab.finger_down(trunk, 300, 190)
+  tab.cancel_touch()
+  tab.finger_down(trunk, 360, 190)
+  tab.finger_up()
+  wait(2s)
+  expect tab.count(css(".holes .hole")) == 1 and has_hole(tab, "green", 360, 190)
+}
+
+test "the arrow keys aim, and Enter drills" {
+  tab = open_with(oak_on(100, []))
+  for key in ["enter", "left", "right", "up", "enter"] { tab.press_in(trunk, key) }
+
+  wait(2s)
+  expect tab.count(css(".holes .hole")) == 1 and has_hole(tab, "green", 390, 450)
+}
+
+test "a fresh acorn goes into a wide hole, and the page says why another won't" {
+  tab = open_with(oak_on(0, [:green, :gold]))
+  tab.click("Press in acorns")
+  click_at(tab, 60, 190)
+  wait(1s)
+  expect has_acorn(tab, ".set .green", 60, 190)
+  expect tab.texts(css(".tally"))[..2] == ["1 of 1 full", "0 of 1 full"]
+  for (x, reason) in [(60.0, "spoken for"), (90.0, "too fat"), (120.0, "no hole")] {
+    click_at(tab, x, 190)
+    expect tab.has_text(css(".advice"), reason)
+  }
+
+  wait(5s)
+  expect tab.has_text(css(".advice"), "Click or sweep") and tab.count(css(".set .acorn")) == 1
+}
+
+test "nothing can be pressed in after the harvest" {
+  tab = open_with(oak_on(100, [:green]))
+  tab.click("Press in acorns")
+  click_at(tab, 60, 190)
+  wait(1s)
+  expect tab.has_text(css(".advice"), "harvest is over") and tab.count(css(".set .acorn")) == 0
+}
+
+test "the bird can be told to leave the pressing to you" {
+  tab = open_with(oak_on(72, [:green]))
+  tab.click("The bird presses too")
+  wait(6s)
+  expect tab.count(css(".set .acorn")) == 0
+  tab.click("The bird presses too")
+  wait(6s)
+  expect tab.count(css(".set .acorn")) == 1
+}

@@ -1,0 +1,1 @@
+.chalk { stroke: #fffdf5; stroke-width: 3; stroke-linecap: round }

@@ -1,0 +1,27 @@
+h2 { margin: 0; font-size: 1.05rem }
+
+.bits { display: grid; gap: 0.25rem }
+
+.tool {
+  display: flex;
+  align-items: center;
+  gap: 0.55rem;
+  padding: 0.25rem 0.55rem;
+  border: 2px solid transparent;
+  border-radius: 0.5rem;
+  background: #efe4cd;
+  line-height: 1.15;
+  text-align: left;
+}
+
+.tool:hover { background: #e8d9ba }
+.tool[aria-pressed="true"] { border-color: var(--primary); background: #fffdf6 }
+.tool small { display: block; color: var(--soft-ink) }
+.tool b { font-weight: 600 }
+
+.sample { display: grid; flex: none; place-items: center; width: 2.1rem; height: 2.1rem; font-size: 1.2rem }
+.tally { margin-left: auto; font-variant-numeric: tabular-nums; white-space: nowrap }
+
+/* The height is fixed, so that a new message doesn't move the controls. */
+.advice { height: 2lh; margin: 0; color: var(--soft-ink); font-size: 0.82rem; line-height: 1.35 }
+.refused { color: #a3290f }

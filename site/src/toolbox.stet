@@ -1,0 +1,81 @@
+// The panel of tools, which also counts how much of the picture is filled.
+import icons { Icon }
+import ./acorn { Width }
+import ./acorn_art { Nut }
+import ./hand { Tool }
+import ./oak { Refusal }
+import ./stage { Point }
+import ./world
+
+table width_title(width: Width) -> Str {
+  :green  => "Widest"
+  :gold   => "Wide"
+  :russet => "Narrow"
+  :brown  => "Narrowest"
+}
+
+table explanation(refusal: Refusal) -> Str {
+  :no_hole       => "There's no hole there yet. Have the bird drill one first."
+  :out_of_season => "The harvest is over. New acorns come on 1 September."
+  :taken         => "That hole is spoken for. An acorn stays for as long as it fits."
+  :too_tight     => "A fresh acorn is too fat for that hole. Try a green-rimmed one."
+}
+
+table advice(tool: Tool) -> Str {
+  :drill(_) => "Click or drag on the trunk. Choose well: holes never close."
+  :press    => "Click or sweep over the empty, green-rimmed holes."
+}
+
+pub view Toolbox() {
+  <section class="panel toolbox" aria-label="Tools">
+    <h2>"Drill a hole"</h2>
+    <div class="bits">
+      for width in Width.all { <Bit width={width}/> }
+    </div>
+    <button class="plain tool" aria-pressed={hand.tool == :press} on.click={hand.choose(:press)}>
+      <span class="sample"><Icon name={icons.pointer}/></span>
+      <b>"Press in acorns"</b>
+    </button>
+    <p class="advice" class.refused={hand.refusal is not none} role="status">
+      {if hand.refusal is some(refusal) { explanation(refusal) } else { advice(hand.tool) }}
+    </p>
+    <label>
+      <input
+        type="checkbox"
+        role="switch"
+        checked={hand.is_mirrored}
+        on.change={hand.toggle_mirror()}
+      />
+      "Mirror left and right"
+    </label>
+    <label>
+      <input
+        type="checkbox"
+        role="switch"
+        checked={world.is_helped}
+        on.change={world.toggle_help()}
+      />
+      "The bird presses too"
+    </label>
+  </section>
+}
+
+view Bit(width: Width) {
+  live filled = world.settled.count((_, acorn) => acorn.color(world.day) == width)
+
+  <button
+    class="plain tool"
+    aria-label="{width_title(width)}, for {width.name}"
+    aria-describedby="tally-{width.name}"
+    aria-pressed={hand.tool == :drill(width)}
+    on.click={hand.choose(:drill(width))}
+  >
+    <svg class="sample" viewBox="-17 -17 34 34" aria-hidden="true">
+      <Nut at={Point(0, 0)} girth={width.girth - 8}/>
+    </svg>
+    <span><b>{width_title(width)}</b><small>"for {width.name}"</small></span>
+    <small class="tally" id="tally-{width.name}">
+      "{@filled} of {world.tree.holes_of(width)} full"
+    </small>
+  </button>
+}
