@@ -1,4 +1,5 @@
 import ./acorn_art { AcornTemplate }
+import ./almanac { Almanac }
 import ./bustle { Bustle }
 import ./calendar { month_of }
 import ./mosaic { Mosaic }
@@ -26,6 +27,9 @@ view Page() {
       <Undergrowth/>
       <Bustle/>
       <Trunk/>
+    </div>
+    <div class="side-column">
+      <Almanac/>
     </div>
   </main>
 }

@@ -7,6 +7,7 @@ import ./world
 pub view Mosaic() {
   <Layer><Holes/></Layer>
   <Layer><SetAcorns/></Layer>
+  if world.looks_whole { <Layer><Glints/></Layer> }
 }
 
 view Holes() {
@@ -24,9 +25,23 @@ view Holes() {
 }
 
 view SetAcorns() {
-  <g class="set">
+  <g class="set" class.whole={world.looks_whole}>
     for cell, acorn in world.settled {
       <SetNut at={center_of(cell)} girth={acorn.girth(world.day)}/>
     }
   </g>
+}
+
+// The low sun catches a few acorns of a picture that has come right.
+view Glints() {
+  for i, cell in world.tree.holes.keys() key cell {
+    if i % 11 != 0 { continue }
+    <g transform="translate({center_of(cell).svg()})">
+      <path
+        class="glint"
+        d="M0-14Q1-1 14 0Q1 1 0 14Q-1 1-14 0Q-1-1 0-14"
+        style.animation-delay="{cell * 137 % 2400}ms"
+      />
+    </g>
+  }
 }

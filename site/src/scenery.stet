@@ -15,7 +15,7 @@ pub view Scenery() {
 }
 
 view Sky() {
-  <g class="sky" transform="translate(-70 236)">
+  <g class="sky" transform="translate(900 280)">
     <circle class="halo" r="110"/>
     <circle class="halo" r="70"/>
     <circle class="sun" r="50"/>

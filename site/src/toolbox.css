@@ -5,6 +5,7 @@ h2 { margin: 0; font-size: 1.05rem }
 .tool {
   display: flex;
   align-items: center;
+  justify-content: start;
   gap: 0.55rem;
   padding: 0.25rem 0.55rem;
   border: 2px solid transparent;

@@ -1,19 +1,26 @@
 // The oak that's on the page, and the clock that drives it.
 import storage
 import ./acorn { Acorn, Width, freshest }
-import ./calendar { is_harvest, is_ripe }
+import ./calendar { Day, is_harvest, is_ripe }
 import ./chains { in_chains }
 import ./grid { Cell }
 import ./oak { Move, Oak }
 import ./starters
 import ./woodpecker { Woodpecker, chore_for }
 
+pub table Pace | times: Int {
+  gentle       | 1
+  brisk        | 3
+  headlong     | 8
+}
+
 // The saved oak is the only one. When another tab changes it, this tab stops its clock and watches.
 live saved = storage.slot("oak", starters.first_oak(), on.outside_change: stand_by())
 
 pub live tree = @saved.value
 pub live day = @tree.day
-pub var is_playing = true
+pub var is_playing = not Window.matches_media("(prefers-reduced-motion: reduce)")
+pub var pace = Pace.gentle
 pub var is_helped = true
 pub var bird = Woodpecker()
 
@@ -21,6 +28,7 @@ pub var bird = Woodpecker()
 // acorns that can be seen to have arrived, in the trunk and on the ground.
 live unfinished = @bird.unfinished()
 pub live settled = without_moves(@tree.acorns, @unfinished)
+pub live looks_whole = not @tree.holes.is_empty() and @settled.size == @tree.holes.size
 
 pub live landed =
   @tree.ground.fallen.filter(fallen => not @unfinished.any(move => move.to == :ground(fallen.spot)))
@@ -40,7 +48,7 @@ task keep_time {
     now = await Window.next_frame()
 
     // A hidden tab gets no frames, so a long gap counts as a short one.
-    advance(min(now - last_frame, 100.0) / 1000.0)
+    advance(min(now - last_frame, 100.0) / 1000.0 * F64(@pace.times))
     last_frame = now
   }
 }
@@ -62,15 +70,37 @@ fn least_seconds_in_day(tree: Oak) -> F64 {
 fn begin_day() {
   @day_seconds = 0.0
   helps = @is_helped
-  moves = @saved.change(it => if helps { it.pass_day_with_help() } else { it.pass_day() })
+  moves = @saved.change(it => pass_day(edit it, helps))
   for move in in_chains(moves) { @bird.add(chore_for(move)) }
+}
+
+fn pass_day(edit tree: Oak, is_helped: Bool) -> List<Move> {
+  if is_helped { tree.pass_day_with_help() } else { tree.pass_day() }
+}
+
+// Every day on the way still happens, unseen.
+pub fn skip_to(day: Day) {
+  helps = @is_helped
+  @saved.change(it => {
+    while it.day != day { _ = pass_day(edit it, helps) }
+  })
+
+  catch_up()
+}
+
+// Drops the bird's chores, so that the page shows the oak just as it is.
+fn catch_up() {
+  @bird = Woodpecker()
+  @day_seconds = 0.0
 }
 
 fn stand_by() {
   @is_playing = false
-  @bird = Woodpecker()
+  catch_up()
 }
 
+pub fn toggle_play() { @is_playing = not @is_playing }
+pub fn set_pace(pace: Pace) { @pace = pace }
 pub fn toggle_help() { @is_helped = not @is_helped }
 
 pub fn drill(cell: Cell, width: Width) {

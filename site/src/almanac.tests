@@ -1,0 +1,57 @@
+import test_tabs { BrowserTab, becomes_true, css, open_tab, wait }
+import ./helpers { by_color, oak_on, open_with }
+
+with test_tabs
+
+fn date(tab: BrowserTab) -> Text { tab.texts(css(".date, .year")).join(", ") }
+
+test "the owl ripens, falls, sprouts, and ripens again the next year" {
+  tab = open_tab("/")
+  tab.click("Pause")
+  expect date(tab) == "15 October, Year 1" and tab.is_visible("The picture ripens in 31 days.")
+  expect tab.attribute(css(".hand"), "transform") == "rotate(43.9)"
+  for year in 1..=2 {
+    tab.click("Skip to the ripe days")
+    expect date(tab) == "15 November, Year {year}" and tab.has_text(css(".news"), "has come right")
+    expect by_color(tab, ".set .acorn") == [99, 81, 71, 40]
+    expect tab.texts(css(".tally"))
+      == ["99 of 99 full", "81 of 81 full", "71 of 71 full", "40 of 40 full"]
+    tab.click("Skip to spring")
+    expect tab.count(css(".sapling")) == 4 * year and tab.count(css(".fallen .acorn")) == 291 - 4
+    tab.click("Skip to the next harvest")
+    expect date(tab) == "1 September, Year {year + 1}"
+    expect by_color(tab, ".holes .hole") == [99, 81, 71, 40]
+
+    // The ground is clear, and the new harvest's very first acorn is in.
+    expect tab.count(css(".fallen .acorn")) == 0 and by_color(tab, ".set .acorn") == [1, 0, 0, 0]
+  }
+}
+
+test "the picture is only called right while every acorn can be seen in it" {
+  tab = open_with(oak_on(74, [:green, :green, :gold]))
+  always(
+    () => tab.has_text(css(".news"), "has come right") == (tab.count(css(".set .acorn")) == 3),
+    () => {
+      expect becomes_true(10s, () => tab.has_text(css(".news"), "has come right"))
+      expect becomes_true(30s, () => date(tab) == "21 November, Year 1")
+    },
+  )
+}
+
+test "a pause stops the calendar, and a faster pace hurries it" {
+  tab = open_with(oak_on(0, []))
+  tab.click("Pause")
+  wait(5s)
+  expect date(tab) == "1 September, Year 1"
+  tab.click("Play")
+  expect not becomes_true(5s, () => date(tab) == "11 September, Year 1")
+  tab.click("8×")
+  expect becomes_true(3s, () => date(tab) == "1 October, Year 1")
+}
+
+test "skipping ahead in the middle of a move leaves no acorn in the air" {
+  tab = open_with(oak_on(19, [:green, :green, :gold, :brown, :brown]))
+  expect becomes_true(3s, () => tab.count(css(".airborne .acorn")) == 1)
+  tab.click("Skip to the ripe days")
+  expect tab.count(css(".airborne .acorn, .rattling")) == 0 and tab.count(css(".set .acorn")) == 5
+}

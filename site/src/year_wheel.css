@@ -1,0 +1,20 @@
+.wheel { display: grid; place-items: center; justify-self: center; width: min(13.5rem, 27dvh); min-width: 11.5rem }
+.wheel > * { grid-area: 1 / 1; margin: 0 }
+
+svg { width: 100% }
+text { fill: var(--soft-ink); font-size: 10px; text-anchor: middle; dominant-baseline: central }
+p { display: grid; text-align: center; line-height: 1.25 }
+
+.date { font: 600 1rem var(--font-heading) }
+.year { color: var(--soft-ink) }
+
+.hand { fill: #2b1d10 }
+.ripe { fill: #dc2428 }
+.green { fill: #629c28 }
+.gold { fill: #efb823 }
+.russet { fill: #bd4a1c }
+.brown { fill: #4d2c1b }
+.autumn { fill: #a48b72 }
+.winter { fill: #aebdd3 }
+.spring { fill: #bcd793 }
+.summer { fill: #8dc0b0 }
