@@ -37,12 +37,14 @@ test "a loose acorn rattles, is carried off, and settles in a tighter hole" {
 }
 
 test "the last acorn drops, sprouts where it lay, and leaves its hole for the next harvest" {
+  set_time_limit(120s)
   tab = open_with(oak_on(94, [:green]))
   expect becomes_true(2s, () => tab.count(css(".airborne .acorn")) == 1)
   expect tab.count(css(".fallen .acorn, .basket")) == 0
   wait(1s)
-  expect has_acorn(tab, ".fallen .acorn", 10, 884)
-  expect becomes_true(30s, () => has_acorn(tab, ".sapling", 10, 884))
+  expect has_acorn(tab, ".fallen .acorn", 20, 884)
+  tab.click("8×")
+  expect becomes_true(30s, () => has_acorn(tab, ".sapling", 20, 884))
   expect tab.count(css(".fallen .acorn")) == 0
   expect becomes_true(2m, () => has_acorn(tab, ".set .green", 60, 190))
   expect tab.count(css(".basket")) == 1

@@ -40,12 +40,12 @@ pub fn cell_under(point: Point) -> Cell? {
   nearest
 }
 
-// An acorn rolls a little way from where it fell, and stops short of the basket.
+// An acorn rolls a little way from where it fell.
 pub fn resting_point(spot: Spot) -> Point {
   seed = F64(spot.order + spot.below * 7)
   roll = (seed * 0.7549).floor_mod(1.0)
   depth = (seed * 0.5698).floor_mod(1.0)
-  Point(10.0 + F64(column_of(spot.below)) * 10.0 + roll * 125.0, 884.0 + depth * 62.0)
+  Point(20.0 + F64(column_of(spot.below)) * 9.0 + roll * 320.0, 884.0 + depth * 62.0)
 }
 
 pub fn point_of(place: Place) -> Point {

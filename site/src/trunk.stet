@@ -4,6 +4,7 @@ import ./acorn
 import ./grid
 import ./hand
 import ./stage { center_of, radius_of }
+import ./world
 
 pub view Trunk() {
   <svg
@@ -36,7 +37,9 @@ pub view Trunk() {
 
 // A dot wherever a hole could go.
 view Guides() {
-  dots = List.filled_by(grid.cell_count, cell => "M{center_of(cell).svg()}h0")
+  bare =
+    List.filled_by(grid.cell_count, cell => cell).filter(cell => not world.tree.holes.has(cell))
+  dots = bare.map(cell => "M{center_of(cell).svg()}h0")
 
   <path class="guides" d={dots.join("")}/>
 }
