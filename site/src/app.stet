@@ -1,16 +1,23 @@
+import widgets/tooltips
 import ./acorn_art { AcornTemplate }
 import ./almanac { Almanac }
 import ./bustle { Bustle }
 import ./calendar { month_of }
+import ./menu { Menu }
 import ./mosaic { Mosaic }
 import ./scenery { Scenery }
+import ./sound
 import ./toolbox { Toolbox }
 import ./trunk { Trunk }
 import ./undergrowth { Undergrowth }
 import ./world
 
 view Page() {
-  <main class="page {month_of(world.day).name}">
+  <main
+    class="page {month_of(world.day).name}"
+    on.pointerup={sound.wake()}
+    on.keydown={sound.wake()}
+  >
     <AcornTemplate/>
     <div class="side-column">
       <header class="panel masthead">
@@ -30,6 +37,8 @@ view Page() {
     </div>
     <div class="side-column">
       <Almanac/>
+      <Menu/>
     </div>
+    <tooltips.Tooltips/>
   </main>
 }

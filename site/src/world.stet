@@ -5,8 +5,9 @@ import ./calendar { Day, is_harvest, is_ripe }
 import ./chains { in_chains }
 import ./grid { Cell }
 import ./oak { Move, Oak }
+import ./sound
 import ./starters
-import ./woodpecker { Woodpecker, chore_for }
+import ./woodpecker { Event, Woodpecker, chore_for }
 
 pub table Pace | times: Int {
   gentle       | 1
@@ -55,10 +56,22 @@ task keep_time {
 
 // A pause only stops the calendar, so the bird still finishes its chores.
 fn advance(seconds: F64) {
-  _ = @bird.advance(seconds)
+  make_heard(@bird.advance(seconds))
   if not @is_playing { return }
   @day_seconds += seconds
   if @bird.is_done() and @day_seconds >= least_seconds_in_day(@tree) { begin_day() }
+}
+
+fn make_heard(events: [Event]) {
+  for event in events {
+    match event {
+      :knocked(cell) => if @tree.holes.get(cell) is some(width) { sound.drum(width) }
+      :landed(move) if move.to is :ground(_) => sound.thud()
+      :landed(move) => sound.tap(move.acorn.color(@day))
+    }
+  }
+
+  if @looks_whole and not events.is_empty() { sound.chime() }
 }
 
 // The ripe days linger, and the empty months hurry by.
@@ -72,6 +85,7 @@ fn begin_day() {
   helps = @is_helped
   moves = @saved.change(it => pass_day(edit it, helps))
   for move in in_chains(moves) { @bird.add(chore_for(move)) }
+  if not @bird.rattling().is_empty() { sound.rattle() }
 }
 
 fn pass_day(edit tree: Oak, is_helped: Bool) -> List<Move> {

@@ -1,0 +1,1 @@
+.menu { display: flex; gap: 0.3rem; padding: 0.6rem }
