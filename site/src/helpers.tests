@@ -12,9 +12,11 @@ pub fn oak_on(day: Int, widths: [Width]) -> Oak {
   tree
 }
 
+// The sound is off, which lets most tests stay in the simulated browser.
 pub fn open_with(tree: Oak) -> BrowserTab {
   tab = open_blank_tab()
   tab.store(:local, "oak", json.encode(tree))
+  tab.store(:local, "sound", "false")
   tab.set_frame_rate(10)
   tab.visit("/")
   tab

@@ -20,10 +20,14 @@ table pitch_of(width: Width) -> F64 {
   :brown  => 880.0
 }
 
-pub fn toggle() { @saved_choice.set(not @is_on) }
+pub fn toggle() {
+  @saved_choice.set(not @is_on)
+  wake()
+}
 
 // A browser allows sound only after a click or a key press, so those call this.
 pub fn wake() {
+  if not @is_on { return }
   if @audio is none and window.supports("AudioContext") { @audio = AudioContext() }
   if @audio is some(context) and context.state != :running { resume(context) }
 }
