@@ -4,6 +4,11 @@
 
 :root {
   --font-heading: "Iowan Old Style", "Palatino Linotype", Palatino, Georgia, serif;
+  --green: #629c28;
+  --gold: #efb823;
+  --russet: #bd4a1c;
+  --brown: #4d2c1b;
+  --paper: #faf3e3;
   --soft-ink: #66543f;
   color-scheme: light;
 }
@@ -47,9 +52,11 @@
   gap: 0.6rem;
   padding: 1rem;
   border-radius: 0.8rem;
-  background: #faf3e3;
+  background: var(--paper);
   box-shadow: 0 0 0 1px #3a24101f, 0 0.5rem 1.5rem #2a170740;
 }
 
 .masthead h1 { margin: 0; font-size: 1.65rem; line-height: 1.1 }
 .masthead p { margin: 0; color: var(--soft-ink); font-size: 0.88rem; line-height: 1.4 }
+
+dialog { background: var(--paper) }

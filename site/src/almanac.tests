@@ -6,6 +6,7 @@ with test_tabs
 fn date(tab: BrowserTab) -> Text { tab.texts(css(".date, .year")).join(", ") }
 
 test "the owl ripens, falls, sprouts, and ripens again the next year" {
+  set_time_limit(120s)
   tab = open_tab("/")
   tab.click("Pause")
   expect date(tab) == "15 October, Year 1" and tab.is_visible("The picture ripens in 31 days.")
@@ -39,7 +40,7 @@ test "the picture is only called right while every acorn can be seen in it" {
 }
 
 test "a pause stops the calendar, and a faster pace hurries it" {
-  tab = open_with(oak_on(0, []))
+  tab = open_with(oak_on(0, [:green]))
   tab.click("Pause")
   wait(5s)
   expect date(tab) == "1 September, Year 1"

@@ -1,9 +1,16 @@
 // The buttons for everything that isn't the oak itself.
 import icons { Icon }
+import ./grove_dialog { GroveDialog }
 import ./sound
 
 pub view Menu() {
+  var shows_grove = false
+
+  if @shows_grove { <GroveDialog on.close={@shows_grove = false}/> }
   <div class="panel menu">
+    <button class="walk" on.click={@shows_grove = true}>
+      <Icon name={icons.trees}/>"Another oak"
+    </button>
     <button
       class="icon"
       aria-label="Sound"

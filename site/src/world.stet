@@ -20,7 +20,7 @@ live saved = storage.slot("oak", starters.first_oak(), on.outside_change: stand_
 
 pub live tree = @saved.value
 pub live day = @tree.day
-pub var is_playing = not Window.matches_media("(prefers-reduced-motion: reduce)")
+pub var is_playing = starts_by_itself(@tree)
 pub var pace = Pace.gentle
 pub var is_helped = true
 pub var bird = Woodpecker()
@@ -100,6 +100,19 @@ pub fn skip_to(day: Day) {
   })
 
   catch_up()
+}
+
+// Returns whether the change was saved.
+pub fn stand_at(next: Oak) -> Bool {
+  @saved.set(next)
+  @is_playing = starts_by_itself(next)
+  catch_up()
+  not @saved.has_failed
+}
+
+// A bare oak waits to be drilled before its year begins.
+fn starts_by_itself(tree: Oak) -> Bool {
+  not tree.holes.is_empty() and not Window.matches_media("(prefers-reduced-motion: reduce)")
 }
 
 // Drops the bird's chores, so that the page shows the oak just as it is.

@@ -10,10 +10,10 @@ p { display: grid; text-align: center; line-height: 1.25 }
 
 .hand { fill: #2b1d10 }
 .ripe { fill: #dc2428 }
-.green { fill: #629c28 }
-.gold { fill: #efb823 }
-.russet { fill: #bd4a1c }
-.brown { fill: #4d2c1b }
+.green { fill: var(--green) }
+.gold { fill: var(--gold) }
+.russet { fill: var(--russet) }
+.brown { fill: var(--brown) }
 .autumn { fill: #a48b72 }
 .winter { fill: #aebdd3 }
 .spring { fill: #bcd793 }
