@@ -60,3 +60,4 @@
 .masthead p { margin: 0; color: var(--soft-ink); font-size: 0.88rem; line-height: 1.4 }
 
 dialog { background: var(--paper) }
+.toasts { --toasts-inset: 1rem 1rem auto auto }

@@ -1,3 +1,4 @@
+import widgets/toasts
 import widgets/tooltips
 import ./acorn_art { AcornTemplate }
 import ./almanac { Almanac }
@@ -6,11 +7,14 @@ import ./calendar { month_of }
 import ./menu { Menu }
 import ./mosaic { Mosaic }
 import ./scenery { Scenery }
+import ./sharing
 import ./sound
 import ./toolbox { Toolbox }
 import ./trunk { Trunk }
 import ./undergrowth { Undergrowth }
 import ./world
+
+task arrive { sharing.follow_link() }
 
 view Page() {
   <main
@@ -39,6 +43,7 @@ view Page() {
       <Almanac/>
       <Menu/>
     </div>
+    <toasts.ToastList/>
     <tooltips.Tooltips/>
   </main>
 }

@@ -1,6 +1,7 @@
 // The buttons for everything that isn't the oak itself.
 import icons { Icon }
 import ./grove_dialog { GroveDialog }
+import ./sharing
 import ./sound
 
 pub view Menu() {
@@ -10,6 +11,14 @@ pub view Menu() {
   <div class="panel menu">
     <button class="walk" on.click={@shows_grove = true}>
       <Icon name={icons.trees}/>"Another oak"
+    </button>
+    <button
+      class="icon"
+      aria-label="Copy a link"
+      data-tip="Copy a link to this picture"
+      on.click={sharing.copy_link()}
+    >
+      <Icon name={icons.link}/>
     </button>
     <button
       class="icon"

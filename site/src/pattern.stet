@@ -24,3 +24,15 @@ pub fn read(text: Str) -> Picture? {
 
   picture
 }
+
+// A link has zeros for bare bark, since chat apps leave any dots at its end out of it.
+pub fn to_link(picture: Picture) -> Text {
+  var letters = ""
+  for cell in 0..cell_count {
+    letters.add(if picture.get(cell) is some(width) { letter_for(width) } else { "0" })
+  }
+
+  letters
+}
+
+pub fn from_link(letters: Str) -> Picture? { read(letters.replace("0", bare_bark)) }

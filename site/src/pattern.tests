@@ -7,3 +7,7 @@ test "each letter is a hole of its width" {
 expect read("g".repeat(cell_count - 1)) is none
 expect read("g".repeat(cell_count + 1)) is none
 expect read("x".repeat(cell_count)) is none
+
+test "any picture comes back from its link" (picture: Picture) {
+  expect from_link(to_link(picture)) == picture
+}

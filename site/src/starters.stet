@@ -1,7 +1,7 @@
 // The pictures that a new visitor finds already drilled, written as pattern.stet reads them. Each
 // has at least as many holes of one width as of the next tighter one, so that every acorn can go in
 // green and travel the whole chain.
-import ./oak { Oak }
+import ./oak { Oak, Picture }
 import ./pattern
 
 pub const owl = """
@@ -60,10 +60,12 @@ pub fn oak_with(starter: Str) -> Oak {
   Oak(pattern.read(starter) else panic("a starter has a letter for every cell"))
 }
 
-// A first visit begins on 15 October, when the picture is taking shape and the bird is busy.
-pub fn first_oak() -> Oak {
-  var first = oak_with(owl)
-  for _ in 0..44 { _ = first.pass_day_with_help() }
+pub fn first_oak() -> Oak { in_october(oak_with(owl).holes) }
 
-  first
+// A visitor arrives on 15 October, when the picture is taking shape and the bird is busy.
+pub fn in_october(picture: Picture) -> Oak {
+  var tree = Oak(picture)
+  for _ in 0..44 { _ = tree.pass_day_with_help() }
+
+  tree
 }
