@@ -4,6 +4,7 @@ import ./acorn_art { AcornTemplate }
 import ./almanac { Almanac }
 import ./bustle { Bustle }
 import ./calendar { month_of }
+import ./keys
 import ./menu { Menu }
 import ./mosaic { Mosaic }
 import ./scenery { Scenery }
@@ -20,7 +21,10 @@ view Page() {
   <main
     class="page {month_of(world.day).name}"
     on.pointerup={sound.wake()}
-    on.keydown={sound.wake()}
+    on.keydown={
+      sound.wake()
+      keys.press(event)
+    }
   >
     <AcornTemplate/>
     <div class="side-column">

@@ -1,12 +1,15 @@
 // The buttons for everything that isn't the oak itself.
 import icons { Icon }
 import ./grove_dialog { GroveDialog }
+import ./help_dialog { HelpDialog }
 import ./sharing
 import ./sound
 
 pub view Menu() {
   var shows_grove = false
+  var shows_help = false
 
+  if @shows_help { <HelpDialog on.close={@shows_help = false}/> }
   if @shows_grove { <GroveDialog on.close={@shows_grove = false}/> }
   <div class="panel menu">
     <button class="walk" on.click={@shows_grove = true}>
@@ -28,6 +31,9 @@ pub view Menu() {
       on.click={sound.toggle()}
     >
       <Icon name={if sound.is_on { icons.volume_2 } else { icons.volume_x }}/>
+    </button>
+    <button class="icon" aria-label="Help" data-tip="How it works" on.click={@shows_help = true}>
+      <Icon name={icons.info}/>
     </button>
   </div>
 }

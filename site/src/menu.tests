@@ -1,5 +1,5 @@
 import test_tabs { css, open_tab, role, wait }
-import ./helpers { by_color, click_at, oak_on, open_with }
+import ./helpers { click_at, oak_on, open_with }
 
 with test_tabs
 
@@ -11,4 +11,19 @@ test "the sound stays off once it's turned off" {
   tab.click("Sound")
   tab.reload()
   expect tab.attribute("Sound", "aria-pressed") == "false"
+}
+
+test "the keys that the help lists do what it says" {
+  tab = open_with(oak_on(0, [:green]))
+  tab.click("Help")
+  expect tab.has_text(role(:dialog), "Drill for russet")
+  tab.click("Back to the oak")
+  for i, title in ["Widest", "Wide", "Narrow", "Narrowest", "Press in acorns"] {
+    tab.press("{i + 1}")
+    expect tab.texts(css(".tool[aria-pressed=true] b")) == [title]
+  }
+
+  tab.press("m")
+  tab.press("p")
+  expect tab.is_checked("Mirror left and right") and tab.is_visible("Play")
 }

@@ -1,0 +1,27 @@
+// The keyboard's shortcuts.
+import widgets/shortcuts { Command }
+import ./hand { Tool }
+import ./world
+
+pub type Shortcut = choose(Tool) | mirror | play
+
+pub const commands: List<Command<Shortcut>> = [
+  Command { id: :choose(:drill(:green)), label: "Drill for green", keys: "1" },
+  Command { id: :choose(:drill(:gold)), label: "Drill for gold", keys: "2" },
+  Command { id: :choose(:drill(:russet)), label: "Drill for russet", keys: "3" },
+  Command { id: :choose(:drill(:brown)), label: "Drill for brown", keys: "4" },
+  Command { id: :choose(:press), label: "Press in acorns", keys: "5" },
+  Command { id: :mirror, label: "Mirror left and right", keys: "m" },
+  Command { id: :play, label: "Play or pause", keys: "p" },
+]
+
+var listener = shortcuts.Listener()
+
+pub fn press(event: KeyEvent) {
+  shortcut = @listener.press(event, commands) else return
+  match shortcut {
+    :choose(tool) => hand.choose(tool)
+    :mirror => hand.toggle_mirror()
+    :play => world.toggle_play()
+  }
+}
