@@ -61,3 +61,20 @@
 
 dialog { background: var(--paper) }
 .toasts { --toasts-inset: 1rem 1rem auto auto }
+
+/* A narrow window has one column, with the title in the sky and the controls on the grass. */
+@media (max-width: 62rem), (orientation: portrait) {
+  .page { grid-template-columns: 100%; align-content: start; gap: 0.6rem; height: auto; min-height: 100dvh; padding-bottom: 1rem }
+  .side-column { display: contents }
+  .scene { order: -1; width: min(100vw, max(58dvh, 26rem)) }
+  .panel { z-index: 1; width: min(100% - 1.2rem, 34rem); padding: 0.75rem }
+  .masthead { order: -2; gap: 0.15rem; margin-top: 0.6rem }
+  .masthead h1 { font-size: 1.35rem }
+}
+
+/* In a short window, the panels close up, and the page scrolls if they still don't fit. */
+@media (min-width: 62.01rem) and (max-height: 42rem) {
+  .page { height: auto; min-height: 100dvh }
+  .side-column { gap: 0.4rem; margin-block: 0.4rem }
+  .panel { gap: 0.4rem; padding-block: 0.6rem }
+}

@@ -19,7 +19,7 @@ task arrive { sharing.follow_link() }
 
 view Page() {
   <main
-    class="page {month_of(world.day).name}"
+    class="page light {month_of(world.day).name}"
     on.pointerup={sound.wake()}
     on.keydown={
       sound.wake()

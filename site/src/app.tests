@@ -62,3 +62,16 @@ test "as the picture thins, every acorn is drawn once in every frame" {
     },
   )
 }
+
+test "the panels leave the trunk clear, and nothing spills off the side" {
+  set_time_limit(120s)
+  tab = open_tab("/")
+  for (width, height) in [(360, 740), (820, 1180), (1024, 600), (1920, 1080)] {
+    tab.resize(width, height)
+    expect not tab.overflows_horizontally(css("html, .panel"))
+    for panel in tab.bounding_boxes(css(".panel")) {
+      expect not panel.overlaps(tab.bounding_box(css(".scene")))
+      expect panel.x >= 0.0 and panel.x + panel.width <= F64(width)
+    }
+  }
+}

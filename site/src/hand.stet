@@ -8,8 +8,8 @@ import ./world
 
 pub type Tool = drill(Width) | press
 
-// A finger has to move this far, or lift, before it counts. Until then it may be the start of a
-// pinch, and a hole that's drilled by accident is there for good.
+// A finger has to move this far sideways, or lift, before it counts. Until then it may be the start
+// of a scroll or a pinch, and a hole that's drilled by accident is there for good.
 const finger_slack = 12.0
 
 // A fast stroke is followed in steps of this length, so that it skips no cell.
@@ -48,9 +48,11 @@ pub fn pointer_move(event: PointerEvent) {
   point = point_in_scene(event)
   @aim = cell_under(point)
   if @stroke is some(stroke) and stroke.pointer == event.id {
-    if stroke.has_begun or point.distance_to(stroke.at) > finger_slack { extend_stroke(point) }
+    if stroke.has_begun or is_sideways(point - stroke.at) { extend_stroke(point) }
   }
 }
+
+fn is_sideways(swipe: Point) -> Bool { swipe.x.abs() > max(swipe.y.abs(), finger_slack) }
 
 pub fn pointer_up() {
   if @stroke is some(stroke) and not stroke.has_begun { extend_stroke(stroke.at) }

@@ -53,6 +53,19 @@ test "a tap drills, but a pinch or an interrupted touch doesn't" {
   expect tab.count(css(".holes .hole")) == 1 and has_hole(tab, "green", 360, 190)
 }
 
+test "on a phone, a swipe up scrolls without drilling, and a swipe sideways draws" {
+  tab = open_with(oak_on(100, []))
+  tab.resize(390, 800)
+  for (x, y) in [(360.0, 300.0), (450.0, 502.0)] {
+    tab.finger_down(trunk, 360, 502)
+    tab.finger_move(trunk, x, y)
+    tab.finger_up()
+  }
+
+  wait(3s)
+  expect tab.count(css(".holes .hole")) == 4 and has_hole(tab, "green", 450, 502)
+}
+
 test "the arrow keys aim, and Enter drills" {
   tab = open_with(oak_on(100, []))
   for key in ["enter", "left", "right", "up", "enter"] { tab.press_in(trunk, key) }

@@ -29,7 +29,7 @@ view Sky() {
 view Field(top: Int, swell: Int) {
   waves = "q200 {-swell} 400 0" + " t400 0".repeat(9)
 
-  <path class="earth" d="M-1400 {top}{waves}V1400H-1400Z"/>
+  <path class="earth" d="M-1400 {top}{waves}V4000H-1400Z"/>
   for row in 0..9 {
     <Course number={row} path="M-1400 {top + 10 + row * 20}{waves}"/>
   }

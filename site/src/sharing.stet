@@ -28,6 +28,6 @@ pub fn follow_link() {
     else return toasts.show("The picture in that link is damaged or cut short.", kind: :warning)
 
   if picture == world.tree.holes { return }
-  known = grove.others.first_where(tree => tree.holes == picture)
+  known = copy grove.others.first_where(tree => tree.holes == picture)
   grove.walk_to(known else starters.in_october(picture))
 }

@@ -26,3 +26,9 @@ h2 { margin: 0; font-size: 1.05rem }
 /* The height is fixed, so that a new message doesn't move the controls. */
 .advice { height: 2lh; margin: 0; color: var(--soft-ink); font-size: 0.82rem; line-height: 1.35 }
 .refused { color: #a3290f }
+
+@media (max-width: 62rem), (orientation: portrait) {
+  .bits { grid-template-columns: repeat(4, 1fr) }
+  .bits .tool { flex-direction: column; gap: 0.1rem; padding-inline: 0; font-size: 0.8rem; text-align: center }
+  .tool .tally { margin: 0; font-size: 0.68rem }
+}

@@ -4,7 +4,7 @@
   width: 100%;
   height: 100%;
   cursor: crosshair;
-  touch-action: pinch-zoom;
+  touch-action: pan-y pinch-zoom;
   will-change: transform;
   user-select: none;
   -webkit-tap-highlight-color: transparent;
