@@ -44,10 +44,11 @@ fn Ground.sprout(edit self) {
   for edit sapling in @saplings { sapling.age += 1 }
 
   // The sprouts are taken at even steps from left to right, so that they don't come up in a clump.
+  // Acorns fall in the same places every year, so the steps shift as the saplings add up.
   @fallen.sort_by(fallen => grid.column_of(fallen.spot.below))
   count = min(@fallen.size.ceil_div(fallen_per_sprout), most_sprouts)
   for i in 0..count {
-    seed = @fallen.remove(i * (@fallen.size - 1) / max(count - 1, 1))
+    seed = @fallen.remove((i * @fallen.size / count + @saplings.size * 5) % @fallen.size)
     @saplings.push(Sapling { spot: seed.spot })
   }
 }

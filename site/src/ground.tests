@@ -24,3 +24,13 @@ test "saplings outlast the year and grow, and the other acorns rot" {
   expect ground.fallen.is_empty()
   expect ground.saplings.map(sapling => sapling.age) == [1, 1]
 }
+
+test "the same fall of acorns sprouts in new places the next year" {
+  var ground = Ground()
+  for _ in 0..2 {
+    for cell in 0..300 { _ = ground.receive(Acorn { picked: 0 }, cell) }
+    for day in [sprouting_day, 0] { ground.begin_day(day) }
+  }
+
+  expect Set.of(ground.saplings.map(sapling => sapling.spot)).size == 8
+}
