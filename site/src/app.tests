@@ -1,4 +1,5 @@
 import test_tabs { becomes_true, css, open_tab, wait }
+import ./acorn { Width }
 import ./helpers { by_color, has_acorn, oak_on, open_with }
 
 with test_tabs
@@ -74,4 +75,27 @@ test "the panels leave the trunk clear, and nothing spills off the side" {
       expect panel.x >= 0.0 and panel.x + panel.width <= F64(width)
     }
   }
+}
+
+test "a trunk that's drilled all over at the last minute comes right" {
+  set_time_limit(120s)
+  var tree = oak_on(74, [])
+  for cell in 0..472 { _ = tree.drill(cell, Width.all[cell % 4]) }
+
+  tab = open_with(tree)
+  tab.click("8×")
+  expect becomes_true(5s, () => tab.count(css(".whole")) == 1)
+  expect by_color(tab, ".set .acorn") == [118, 118, 118, 118]
+}
+
+test "a save that can't be read gives way to the owl" {
+  tab = open_with(oak_on(0, []))
+  tab.store(:local, "oak", `{"day": 900}`)
+  tab.reload()
+  expect tab.count(css(".holes .hole")) == 291
+}
+
+test "clicking about at random breaks nothing" {
+  set_time_limit(180s)
+  open_with(oak_on(30, [:green, :green, :gold, :russet, :brown])).run_random_steps(40)
 }

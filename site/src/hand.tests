@@ -1,4 +1,4 @@
-import test_tabs { BrowserTab, css, wait }
+import test_tabs { BrowserTab, becomes_true, css, wait }
 import ./helpers { by_color, click_at, has_acorn, oak_on, open_with, trunk }
 
 with test_tabs
@@ -106,4 +106,14 @@ test "the bird can be told to leave the pressing to you" {
   tab.click("The bird presses too")
   wait(6s)
   expect tab.count(css(".set .acorn")) == 1
+}
+
+test "an acorn that's pressed into a rattling hole waits until the bird has emptied it" {
+  tab = open_with(oak_on(34, [:green, :gold, :brown]))
+  tab.click("Press in acorns")
+  expect becomes_true(1s, () => has_acorn(tab, ".rattling .gold", 60, 190))
+  click_at(tab, 60, 190)
+  expect tab.count(css(".rattling")) == 1 and tab.count(css(".airborne .acorn, .set .acorn")) == 0
+  wait(4s)
+  expect has_acorn(tab, ".set .green", 60, 190) and has_acorn(tab, ".set .gold", 90, 190)
 }

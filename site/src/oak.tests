@@ -106,3 +106,14 @@ test "the day's moves tell all that happened, and each is to a tighter hole" (st
     }
   }
 }
+
+test "four acorns that are pressed in by hand at the right times make a whole picture" {
+  var oak = oak_with([:green, :gold, :russet, :brown])
+  for day in [5, 25, 45, 65] {
+    _ = moves_on(edit oak, day)
+    expect not oak.is_whole() and oak.press(0)
+  }
+
+  _ = moves_on(edit oak, 75)
+  expect oak.is_whole()
+}
