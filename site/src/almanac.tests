@@ -56,3 +56,15 @@ test "skipping ahead in the middle of a move leaves no acorn in the air" {
   tab.click("Skip to the ripe days")
   expect tab.count(css(".airborne .acorn, .rattling")) == 0 and tab.count(css(".set .acorn")) == 5
 }
+
+test "the calendar waits until the bird has made the day's moves" {
+  tab = open_with(oak_on(19, [:green, :green, :gold, :brown, :brown]))
+  expect becomes_true(5s, () => date(tab) == "22 September, Year 1")
+  expect tab.count(css(".set .acorn.gold")) == 1
+}
+
+test "the wheel's star is at the middle of the ripe days" {
+  tab = open_with(oak_on(77, []))
+  expect tab.attribute(css(".hand"), "transform") == "rotate(76.4)"
+  expect tab.count(css("[transform='rotate(76.4)'] > .ripe")) == 1
+}

@@ -51,6 +51,16 @@ test "the last acorn drops, sprouts where it lay, and leaves its hole for the ne
   expect tab.count(css(".basket")) == 1
 }
 
+test "acorns go on drying in the basket and on the ground" {
+  tab = open_with(oak_on(0, []))
+  expect by_color(tab, ".basket .acorn") == [12, 0, 0, 0]
+  tab.click("Skip to the ripe days")
+  expect by_color(tab, ".basket .acorn") == [3, 3, 3, 3]
+
+  // This one was picked on day 75, and dropped as it turned gold on day 95.
+  expect by_color(open_with(oak_on(115, [:green])), ".fallen .acorn") == [0, 0, 1, 0]
+}
+
 test "as the picture thins, every acorn is drawn once in every frame" {
   tab = open_with(oak_on(79, [:green, :green, :gold, :gold, :russet, :brown, :brown]))
   drawn = css(".set .acorn, .rattling .acorn, .airborne .acorn, .fallen .acorn")
