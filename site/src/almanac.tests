@@ -58,9 +58,11 @@ test "skipping ahead in the middle of a move leaves no acorn in the air" {
 }
 
 test "the calendar waits until the bird has made the day's moves" {
-  tab = open_with(oak_on(19, [:green, :green, :gold, :brown, :brown]))
+  tab = open_with(oak_on(19, [:green, :gold, :russet, :russet, :brown, :brown]))
+
+  // On the 21st it moves the first acorn, and then flies all the way down for a fresh one.
   expect becomes_true(5s, () => date(tab) == "22 September, Year 1")
-  expect tab.count(css(".set .acorn.gold")) == 1
+  expect by_color(tab, ".set .acorn") == [1, 1, 0, 0]
 }
 
 test "the wheel's star is at the middle of the ripe days" {
