@@ -2,6 +2,7 @@
 import json { Json }
 import ./acorn { Acorn, Width, crop_for, freshest, last_to_ripen }
 import ./calendar { Day, days_in_year, is_harvest, is_ripe }
+import ./day_rules
 import ./grid { Cell }
 import ./ground { Ground, Spot }
 
@@ -75,26 +76,14 @@ pub fn Oak.press(edit self, cell: Cell) -> Bool {
 
 // Goes on to the next day, and returns the moves that it brings.
 pub fn Oak.pass_day(edit self) -> List<Move> {
-  // Holes never close or change.
   claim identical(@holes, old @holes)
-
-  // An acorn stays put exactly as long as it fits.
-  claim every cell, acorn in old @acorns {
-    (@acorns.get(cell) == acorn) == (@holes.get(cell) is some(width) and acorn.fits(width, @day))
-  }
-
-  // Time only runs forward for an acorn, since none is left when the calendar starts over.
-  claim @day == old @day + 1
-    or (@day == 0 and (old @acorns).is_empty() and @ground.fallen.is_empty())
+  claim day_rules.is_a_day_later(old self, self)
+  claim day_rules.stays_while_it_fits(old self, self)
+  claim day_rules.holds_while_ripe(old self, self)
 
   // No acorn is lost or made up on the way: it's in the tree or under it.
   claim if @day != 0 and @day != calendar.sprouting_day {
     @acorns.size + @ground.fallen.size == old @acorns.size + old @ground.fallen.size
-  }
-
-  // Nothing loosens between one ripe day and the next.
-  claim if is_ripe(old @day) and is_ripe(@day) {
-    every cell, acorn in old @acorns { @acorns.get(cell) == acorn }
   }
 
   loose = @dry_overnight()
@@ -104,9 +93,9 @@ pub fn Oak.pass_day(edit self) -> List<Move> {
 // Passes a day, after which the woodpecker presses in the acorns that the picture needs.
 pub fn Oak.pass_day_with_help(edit self) -> List<Move> {
   claim identical(@holes, old @holes)
-  claim every cell, acorn in old @acorns {
-    (@acorns.get(cell) == acorn) == (@holes.get(cell) is some(width) and acorn.fits(width, @day))
-  }
+  claim day_rules.is_a_day_later(old self, self)
+  claim day_rules.stays_while_it_fits(old self, self)
+  claim day_rules.holds_while_ripe(old self, self)
 
   // Any picture comes right on the ripe days, however late it was drilled.
   claim if is_ripe(@day) { @is_whole() }
