@@ -1,7 +1,9 @@
 // What one day may do to an oak. Each rule compares the oak before and after, and is claimed of
 // every function that passes a day. None of this runs.
-import ./calendar { is_ripe }
-import ./oak { Oak }
+import ./acorn { Acorn }
+import ./calendar { is_ripe, sprouting_day }
+import ./grid { Cell }
+import ./oak { Move, Oak }
 
 // The date moves on by one day. No acorn outlasts the year, where it would be young again.
 pub spec fn is_a_day_later(before: Oak, after: Oak) -> Bool {
@@ -27,4 +29,27 @@ pub spec fn stays_while_it_fits(before: Oak, after: Oak) -> Bool {
 pub spec fn holds_while_ripe(before: Oak, after: Oak) -> Bool {
   not (is_ripe(before.day) and is_ripe(after.day))
     or every cell, acorn in before.acorns { after.acorns.get(cell) == acorn }
+}
+
+pub spec fn count_in(acorn: Acorn, acorns: Map<Cell, Acorn>) -> Int {
+  acorns.values().count(other => other == acorn)
+}
+
+// How many acorns of this very age are in the tree or under it.
+pub spec fn count_of(acorn: Acorn, tree: Oak) -> Int {
+  count_in(acorn, tree.acorns) + tree.ground.fallen.count(fallen => fallen.acorn == acorn)
+}
+
+pub spec fn count_from_basket(acorn: Acorn, moves: [Move]) -> Int {
+  moves.count(move => move.from == :basket and move.acorn == acorn)
+}
+
+// No acorn is lost or swapped for one of another age, and the only new ones come from the basket.
+// On the two days when fallen ones sprout or rot, the tree has none to lose.
+pub spec fn keeps_every_acorn(before: Oak, after: Oak, moves: [Move]) -> Bool {
+  if after.day == sprouting_day { return before.acorns.is_empty() and after.acorns.is_empty() }
+  every acorn: Acorn {
+    kept = if after.day == 0 { 0 } else { count_of(acorn, before) }
+    count_of(acorn, after) == kept + count_from_basket(acorn, moves)
+  }
 }

@@ -2,7 +2,7 @@
 import json { Json }
 import ./acorn { Acorn, Width, crop_for, freshest, last_to_ripen }
 import ./calendar { Day, days_in_year, is_harvest, is_ripe }
-import ./day_rules
+import ./day_rules { count_from_basket, count_in, count_of }
 import ./grid { Cell }
 import ./ground { Ground, Spot }
 
@@ -80,11 +80,10 @@ pub fn Oak.pass_day(edit self) -> List<Move> {
   claim day_rules.is_a_day_later(old self, self)
   claim day_rules.stays_while_it_fits(old self, self)
   claim day_rules.holds_while_ripe(old self, self)
+  claim day_rules.keeps_every_acorn(old self, self, result)
 
-  // No acorn is lost or made up on the way: it's in the tree or under it.
-  claim if @day != 0 and @day != calendar.sprouting_day {
-    @acorns.size + @ground.fallen.size == old @acorns.size + old @ground.fallen.size
-  }
+  // Without the bird's help, no acorn is added.
+  claim every move in result { move.from != :basket }
 
   loose = @dry_overnight()
   @rehouse_all(loose)
@@ -96,6 +95,7 @@ pub fn Oak.pass_day_with_help(edit self) -> List<Move> {
   claim day_rules.is_a_day_later(old self, self)
   claim day_rules.stays_while_it_fits(old self, self)
   claim day_rules.holds_while_ripe(old self, self)
+  claim day_rules.keeps_every_acorn(old self, self, result)
 
   // Any picture comes right on the ripe days, however late it was drilled.
   claim if is_ripe(@day) { @is_whole() }
@@ -113,6 +113,14 @@ spec fn Oak.adds_to(self, before: Oak) -> Bool {
     and every cell, acorn in before.acorns { @acorns.get(cell) == acorn }
 }
 
+// Whether the acorns that it has gained since `before` are those that the later moves bring.
+spec fn Oak.adds_from_basket(self, before: Oak, earlier: [Move], moves: [Move]) -> Bool {
+  every acorn: Acorn {
+    count_of(acorn, self) - count_of(acorn, before)
+      == count_from_basket(acorn, moves) - count_from_basket(acorn, earlier)
+  }
+}
+
 // Turns the calendar, and takes out the acorns that no longer fit.
 fn Oak.dry_overnight(edit self) -> Map<Cell, Acorn> {
   claim @day == (old @day + 1) % days_in_year and identical(@holes, old @holes)
@@ -120,12 +128,19 @@ fn Oak.dry_overnight(edit self) -> Map<Cell, Acorn> {
     if @holes.get(cell) is some(width) and acorn.fits(width, @day) { @acorns.get(cell) == acorn }
   }
 
-  claim @acorns.size + result.size == old @acorns.size
+  claim every acorn: Acorn {
+    count_in(acorn, @acorns) + count_in(acorn, result) == count_in(acorn, old @acorns)
+  }
 
   tomorrow: Day = (@day + 1) % days_in_year
   var snug = Map<Cell, Acorn>(), loose = Map<Cell, Acorn>()
   for cell, acorn in @acorns {
     invariant snug.size + loose.size + _rest.size() == @acorns.size
+    invariant every counted: Acorn {
+      count_in(counted, snug) + count_in(counted, loose)
+        == @acorns.values()[..snug.size + loose.size].count(other => other == counted)
+    }
+
     invariant every other: Cell {
       if _rest.has(other) { not snug.has(other) and not loose.has(other) }
     }
@@ -146,15 +161,21 @@ fn Oak.dry_overnight(edit self) -> Map<Cell, Acorn> {
 
 fn Oak.rehouse_all(edit self, loose: Map<Cell, Acorn>) -> List<Move> {
   claim @adds_to(old self)
-  claim @acorns.size + @ground.fallen.size
-    == old @acorns.size + old @ground.fallen.size + loose.size
+  claim every acorn: Acorn {
+    count_of(acorn, self) == count_of(acorn, old self) + count_in(acorn, loose)
+  }
+
+  claim every move in result { move.from != :basket }
 
   freed = Set.of(loose.keys())
   var moves = List<Move>()
   for cell, acorn in loose {
     invariant @adds_to(old self) and moves.size + _rest.size() == loose.size
-    invariant @acorns.size + @ground.fallen.size
-      == old @acorns.size + old @ground.fallen.size + moves.size
+    invariant every counted: Acorn {
+      count_of(counted, self)
+        == count_of(counted, old self)
+          + loose.values()[..moves.size].count(other => other == counted)
+    }
 
     moves.push(Move { acorn, from: :hole(cell), to: @rehouse(acorn, cell, freed) })
   }
@@ -176,10 +197,12 @@ fn Oak.rehouse(edit self, acorn: Acorn, from: Cell, freed: Set<Cell>) -> Place {
 // An acorn that has no hole today goes on drying in the basket, and may fit one later.
 fn Oak.stock(edit self, edit moves: List<Move>) {
   claim @adds_to(old self)
+  claim @adds_from_basket(old self, old moves, moves)
 
   freed = Set.of(moves.filter_map(move => move.from.cell()))
   for i, acorn in @missing_acorns() {
     invariant @adds_to(old self)
+    invariant @adds_from_basket(old self, old moves, moves)
 
     // These strides scatter the acorns over the trunk.
     near = (@day * 197 + i % grid.cell_count * 89) % grid.cell_count
@@ -203,9 +226,12 @@ fn Oak.missing_acorns(self) -> List<Acorn> {
 fn Oak.fill_gaps(edit self, edit moves: List<Move>) {
   proved require is_ripe(@day)
   claim @adds_to(old self)
+  claim @adds_from_basket(old self, old moves, moves)
   claim every cell, _ in @holes { @acorns.has(cell) }
 
   for cell, width in @holes {
+    invariant @adds_from_basket(old self, old moves, moves)
+
     if @acorns.has(cell) { continue }
     acorn = last_to_ripen(width)
     @acorns[cell] = acorn
