@@ -53,3 +53,21 @@ pub spec fn keeps_every_acorn(before: Oak, after: Oak, moves: [Move]) -> Bool {
     count_of(acorn, after) == kept + count_from_basket(acorn, moves)
   }
 }
+
+// What has fallen lies where it is, until it sprouts or rots.
+pub spec fn leaves_the_fallen_lying(before: Oak, after: Oak) -> Bool {
+  after.day == 0 or after.day == sprouting_day or after.ground.adds_to(before.ground)
+}
+
+// An acorn only drops if every hole that it would fit is taken, and not by one that has just come
+// from the basket.
+pub spec fn drops_only_for_want_of_room(before: Oak, after: Oak, moves: [Move]) -> Bool {
+  every i in before.ground.fallen.size..after.ground.fallen.size {
+    every cell, width in after.holes {
+      if after.ground.fallen[i].acorn.fits(width, after.day) {
+        after.acorns.has(cell)
+          and every move in moves { move.from != :basket or move.to != :hole(cell) }
+      }
+    }
+  }
+}

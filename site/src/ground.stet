@@ -21,6 +21,13 @@ pub Ground is Json
 
 pub fn Ground.new() -> Ground { Ground {} }
 
+// Whether this is the ground `before`, with nothing changed but that more acorns may have fallen.
+pub spec fn Ground.adds_to(self, before: Ground) -> Bool {
+  @saplings == before.saplings
+    and @fallen.size >= before.fallen.size
+    and every i, fallen in before.fallen { @fallen[i] == fallen }
+}
+
 pub fn Ground.receive(edit self, acorn: Acorn, from: Cell) -> Spot {
   spot = Spot { below: from, order: @fallen.size }
   @fallen.push(Fallen { acorn, spot })
@@ -29,6 +36,8 @@ pub fn Ground.receive(edit self, acorn: Acorn, from: Cell) -> Spot {
 
 pub fn Ground.begin_day(edit self, day: Day) {
   claim if day != sprouting_day { @saplings == old @saplings }
+  claim if day != sprouting_day and day != 0 { @fallen == old @fallen }
+  claim if day == 0 { @fallen.is_empty() }
 
   if day == sprouting_day { @sprout() }
 

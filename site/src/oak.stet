@@ -81,6 +81,8 @@ pub fn Oak.pass_day(edit self) -> List<Move> {
   claim day_rules.stays_while_it_fits(old self, self)
   claim day_rules.holds_while_ripe(old self, self)
   claim day_rules.keeps_every_acorn(old self, self, result)
+  claim day_rules.leaves_the_fallen_lying(old self, self)
+  claim day_rules.drops_only_for_want_of_room(old self, self, result)
 
   // Without the bird's help, no acorn is added.
   claim every move in result { move.from != :basket }
@@ -96,6 +98,8 @@ pub fn Oak.pass_day_with_help(edit self) -> List<Move> {
   claim day_rules.stays_while_it_fits(old self, self)
   claim day_rules.holds_while_ripe(old self, self)
   claim day_rules.keeps_every_acorn(old self, self, result)
+  claim day_rules.leaves_the_fallen_lying(old self, self)
+  claim day_rules.drops_only_for_want_of_room(old self, self, result)
 
   // Any picture comes right on the ripe days, however late it was drilled.
   claim if is_ripe(@day) { @is_whole() }
@@ -108,22 +112,36 @@ pub fn Oak.pass_day_with_help(edit self) -> List<Move> {
 
 // Whether this is the oak `before` on the same day, with every acorn that it had still in place.
 spec fn Oak.adds_to(self, before: Oak) -> Bool {
-  @day == before.day
+  @year == before.year
+    and @day == before.day
     and identical(@holes, before.holes)
     and every cell, acorn in before.acorns { @acorns.get(cell) == acorn }
 }
 
-// Whether the acorns that it has gained since `before` are those that the later moves bring.
+// Whether all that it has gained since `before` is what the later moves bring from the basket.
 spec fn Oak.adds_from_basket(self, before: Oak, earlier: [Move], moves: [Move]) -> Bool {
-  every acorn: Acorn {
-    count_of(acorn, self) - count_of(acorn, before)
-      == count_from_basket(acorn, moves) - count_from_basket(acorn, earlier)
+  identical(@ground, before.ground)
+    and every move in moves {
+      earlier.has(move) or (move.to is :hole(cell) and not before.acorns.has(cell))
+    }
+    and every acorn: Acorn {
+      count_of(acorn, self) - count_of(acorn, before)
+        == count_from_basket(acorn, moves) - count_from_basket(acorn, earlier)
+    }
+}
+
+// Whether all that has dropped since `before` finds every hole that it would fit taken.
+spec fn Oak.has_no_room_for_drops(self, before: Oak) -> Bool {
+  every i in before.ground.fallen.size..@ground.fallen.size {
+    every cell, width in @holes {
+      @acorns.has(cell) or not @ground.fallen[i].acorn.fits(width, @day)
+    }
   }
 }
 
 // Turns the calendar, and takes out the acorns that no longer fit.
 fn Oak.dry_overnight(edit self) -> Map<Cell, Acorn> {
-  claim @day == (old @day + 1) % days_in_year and identical(@holes, old @holes)
+  claim day_rules.is_a_day_later(old self, self) and identical(@holes, old @holes)
   claim every cell, acorn in old @acorns {
     if @holes.get(cell) is some(width) and acorn.fits(width, @day) { @acorns.get(cell) == acorn }
   }
@@ -166,11 +184,13 @@ fn Oak.rehouse_all(edit self, loose: Map<Cell, Acorn>) -> List<Move> {
   }
 
   claim every move in result { move.from != :basket }
+  claim @ground.adds_to(old @ground) and @has_no_room_for_drops(old self)
 
   freed = Set.of(loose.keys())
   var moves = List<Move>()
   for cell, acorn in loose {
     invariant @adds_to(old self) and moves.size + _rest.size() == loose.size
+    invariant @ground.adds_to(old @ground) and @has_no_room_for_drops(old self)
     invariant every counted: Acorn {
       count_of(counted, self)
         == count_of(counted, old self)
