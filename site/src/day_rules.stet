@@ -71,3 +71,9 @@ pub spec fn drops_only_for_want_of_room(before: Oak, after: Oak, moves: [Move]) 
     }
   }
 }
+
+// A few fallen acorns sprout on one day of the year. No other day changes a sapling.
+pub spec fn sprouts_in_spring(before: Oak, after: Oak) -> Bool {
+  if after.day == sprouting_day { return after.ground.has_sprouted_from(before.ground) }
+  after.ground.saplings == before.ground.saplings
+}

@@ -28,6 +28,26 @@ pub spec fn Ground.adds_to(self, before: Ground) -> Bool {
     and every i, fallen in before.fallen { @fallen[i] == fallen }
 }
 
+// Whether this is the ground `before`, once one to four of its fallen acorns, if it had any, have
+// each become a sapling where it lay. The rest still lie there, and older saplings are a year
+// older.
+pub spec fn Ground.has_sprouted_from(self, before: Ground) -> Bool {
+  grown = before.saplings.size
+  min(before.fallen.size, 1) <= @saplings.size - grown <= 4
+    and @saplings.size + @fallen.size == grown + before.fallen.size
+    and every i, sapling in before.saplings {
+      @saplings[i].spot == sapling.spot and @saplings[i].age == sapling.age + 1
+    }
+    and every i in grown..@saplings.size { @saplings[i].age == 0 }
+    and every fallen in @fallen { before.fallen.has(fallen) }
+    and every spot: Spot { @count_at(spot) == before.count_at(spot) }
+}
+
+// How many saplings and fallen acorns are at this spot.
+pub spec fn Ground.count_at(self, spot: Spot) -> Int {
+  @saplings.count(sapling => sapling.spot == spot) + @fallen.count(fallen => fallen.spot == spot)
+}
+
 pub fn Ground.receive(edit self, acorn: Acorn, from: Cell) -> Spot {
   spot = Spot { below: from, order: @fallen.size }
   @fallen.push(Fallen { acorn, spot })
@@ -35,7 +55,7 @@ pub fn Ground.receive(edit self, acorn: Acorn, from: Cell) -> Spot {
 }
 
 pub fn Ground.begin_day(edit self, day: Day) {
-  claim if day != sprouting_day { @saplings == old @saplings }
+  claim if day == sprouting_day { @has_sprouted_from(old self) } else { @saplings == old @saplings }
   claim if day != sprouting_day and day != 0 { @fallen == old @fallen }
   claim if day == 0 { @fallen.is_empty() }
 
@@ -46,9 +66,7 @@ pub fn Ground.begin_day(edit self, day: Day) {
 }
 
 fn Ground.sprout(edit self) {
-  // Each new sapling was a fallen acorn. There are at most four, and at least one if any fell.
-  claim @saplings.size + @fallen.size == old @saplings.size + old @fallen.size
-  claim min(old @fallen.size, 1) <= @saplings.size - old @saplings.size <= 4
+  claim @has_sprouted_from(old self)
 
   for edit sapling in @saplings { sapling.age += 1 }
 

@@ -83,6 +83,7 @@ pub fn Oak.pass_day(edit self) -> List<Move> {
   claim day_rules.keeps_every_acorn(old self, self, result)
   claim day_rules.leaves_the_fallen_lying(old self, self)
   claim day_rules.drops_only_for_want_of_room(old self, self, result)
+  claim day_rules.sprouts_in_spring(old self, self)
 
   // Without the bird's help, no acorn is added.
   claim every move in result { move.from != :basket }
@@ -100,6 +101,7 @@ pub fn Oak.pass_day_with_help(edit self) -> List<Move> {
   claim day_rules.keeps_every_acorn(old self, self, result)
   claim day_rules.leaves_the_fallen_lying(old self, self)
   claim day_rules.drops_only_for_want_of_room(old self, self, result)
+  claim day_rules.sprouts_in_spring(old self, self)
 
   // Any picture comes right on the ripe days, however late it was drilled.
   claim if is_ripe(@day) { @is_whole() }
@@ -142,6 +144,7 @@ spec fn Oak.has_no_room_for_drops(self, before: Oak) -> Bool {
 // Turns the calendar, and takes out the acorns that no longer fit.
 fn Oak.dry_overnight(edit self) -> Map<Cell, Acorn> {
   claim day_rules.is_a_day_later(old self, self) and identical(@holes, old @holes)
+  claim day_rules.sprouts_in_spring(old self, self)
   claim every cell, acorn in old @acorns {
     if @holes.get(cell) is some(width) and acorn.fits(width, @day) { @acorns.get(cell) == acorn }
   }
