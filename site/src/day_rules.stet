@@ -77,3 +77,38 @@ pub spec fn sprouts_in_spring(before: Oak, after: Oak) -> Bool {
   if after.day == sprouting_day { return after.ground.has_sprouted_from(before.ground) }
   after.ground.saplings == before.ground.saplings
 }
+
+// Each acorn that has loosened makes a move, and each move is one that happened.
+pub spec fn reports_its_moves(before: Oak, after: Oak, moves: [Move]) -> Bool {
+  every move in moves {
+    has_set_out(move, before, after) and has_arrived(move, after)
+  }
+    and every cell, acorn in before.acorns {
+      after.acorns.get(cell) == acorn or any move in moves { move.from == :hole(cell) }
+    }
+}
+
+// That very acorn was where the move begins. If it goes from hole to hole, it's to a tighter one.
+pub spec fn has_set_out(move: Move, before: Oak, after: Oak) -> Bool {
+  :hole(from) = move.from else return move.from == :basket
+  before.acorns.get(from) == move.acorn
+    and after.acorns.get(from) != move.acorn
+    and if move.to is :hole(to) { is_tighter(to, from, after) } else { true }
+}
+
+pub spec fn is_tighter(cell: Cell, than: Cell, tree: Oak) -> Bool {
+  tree.holes.get(cell) is some(width)
+    and tree.holes.get(than) is some(wider)
+    and width.girth < wider.girth
+}
+
+// That very acorn is where the move ends.
+pub spec fn has_arrived(move: Move, tree: Oak) -> Bool {
+  match move.to {
+    :hole(cell) => tree.acorns.get(cell) == move.acorn
+    :ground(spot) => any fallen in tree.ground.fallen {
+      fallen.acorn == move.acorn and fallen.spot == spot
+    }
+    :basket => false
+  }
+}

@@ -2,7 +2,7 @@
 import json { Json }
 import ./acorn { Acorn, Width, crop_for, freshest, last_to_ripen }
 import ./calendar { Day, days_in_year, is_harvest, is_ripe }
-import ./day_rules { count_from_basket, count_in, count_of }
+import ./day_rules { count_from_basket, count_in, count_of, has_arrived }
 import ./grid { Cell }
 import ./ground { Ground, Spot }
 
@@ -84,6 +84,7 @@ pub fn Oak.pass_day(edit self) -> List<Move> {
   claim day_rules.leaves_the_fallen_lying(old self, self)
   claim day_rules.drops_only_for_want_of_room(old self, self, result)
   claim day_rules.sprouts_in_spring(old self, self)
+  claim day_rules.reports_its_moves(old self, self, result)
 
   // Without the bird's help, no acorn is added.
   claim every move in result { move.from != :basket }
@@ -102,6 +103,7 @@ pub fn Oak.pass_day_with_help(edit self) -> List<Move> {
   claim day_rules.leaves_the_fallen_lying(old self, self)
   claim day_rules.drops_only_for_want_of_room(old self, self, result)
   claim day_rules.sprouts_in_spring(old self, self)
+  claim day_rules.reports_its_moves(old self, self, result)
 
   // Any picture comes right on the ripe days, however late it was drilled.
   claim if is_ripe(@day) { @is_whole() }
@@ -124,8 +126,13 @@ spec fn Oak.adds_to(self, before: Oak) -> Bool {
 spec fn Oak.adds_from_basket(self, before: Oak, earlier: [Move], moves: [Move]) -> Bool {
   identical(@ground, before.ground)
     and every move in moves {
-      earlier.has(move) or (move.to is :hole(cell) and not before.acorns.has(cell))
+      earlier.has(move)
+        or (move.from == :basket
+          and move.to is :hole(cell)
+          and not before.acorns.has(cell)
+          and @acorns.get(cell) == move.acorn)
     }
+    and every move in earlier { moves.has(move) }
     and every acorn: Acorn {
       count_of(acorn, self) - count_of(acorn, before)
         == count_from_basket(acorn, moves) - count_from_basket(acorn, earlier)
@@ -147,6 +154,13 @@ fn Oak.dry_overnight(edit self) -> Map<Cell, Acorn> {
   claim day_rules.sprouts_in_spring(old self, self)
   claim every cell, acorn in old @acorns {
     if @holes.get(cell) is some(width) and acorn.fits(width, @day) { @acorns.get(cell) == acorn }
+  }
+
+  claim every cell, acorn in old @acorns { @acorns.get(cell) == acorn or result.has(cell) }
+  claim every cell, acorn in result {
+    (old @acorns).get(cell) == acorn
+      and @holes.get(cell) is some(width)
+      and not acorn.fits(width, @day)
   }
 
   claim every acorn: Acorn {
@@ -186,7 +200,14 @@ fn Oak.rehouse_all(edit self, loose: Map<Cell, Acorn>) -> List<Move> {
     count_of(acorn, self) == count_of(acorn, old self) + count_in(acorn, loose)
   }
 
-  claim every move in result { move.from != :basket }
+  claim every cell, _ in loose {
+    any move in result { move.from == :hole(cell) }
+  }
+
+  claim every move in result {
+    move.from is :hole(cell) and loose.get(cell) == move.acorn and has_arrived(move, self)
+  }
+
   claim @ground.adds_to(old @ground) and @has_no_room_for_drops(old self)
 
   freed = Set.of(loose.keys())
@@ -194,6 +215,14 @@ fn Oak.rehouse_all(edit self, loose: Map<Cell, Acorn>) -> List<Move> {
   for cell, acorn in loose {
     invariant @adds_to(old self) and moves.size + _rest.size() == loose.size
     invariant @ground.adds_to(old @ground) and @has_no_room_for_drops(old self)
+    invariant every other, _ in loose {
+      _rest.has(other) or any move in moves { move.from == :hole(other) }
+    }
+
+    invariant every move in moves {
+      move.from is :hole(from) and loose.get(from) == move.acorn and has_arrived(move, self)
+    }
+
     invariant every counted: Acorn {
       count_of(counted, self)
         == count_of(counted, old self)
@@ -253,6 +282,7 @@ fn Oak.fill_gaps(edit self, edit moves: List<Move>) {
   claim every cell, _ in @holes { @acorns.has(cell) }
 
   for cell, width in @holes {
+    invariant @adds_to(old self)
     invariant @adds_from_basket(old self, old moves, moves)
 
     if @acorns.has(cell) { continue }
