@@ -49,6 +49,7 @@ pub fn color_at(girth: Girth) -> Width {
 // The acorn on top of the basket.
 pub fn freshest(day: Day) -> Acorn {
   claim if calendar.is_harvest(day) { result.fits(:green, day) }
+  claim every other: Acorn { other.picked > day or other.picked <= result.picked }
 
   picking_began = day - day % grip
   Acorn { picked: min(min(day, picking_began + days_in_picking - 1), first_ripe_day) }
@@ -83,6 +84,15 @@ pub proof fn arrives_fat_and_green(acorn: Acorn) {
 pub proof fn only_shrinks(acorn: Acorn, day: Day, later: Day) {
   claim if day <= later { acorn.girth(later) <= acorn.girth(day) }
   claim if day <= later { acorn.color(later).girth <= acorn.color(day).girth }
+}
+
+// The other claims take `fits` on trust, so this says what it means without using a girth.
+pub proof fn fits_each_width_for_twenty_days(acorn: Acorn, day: Day) {
+  spec age = day - acorn.picked
+  claim acorn.fits(:green, day) == (0 <= age < 20)
+  claim acorn.fits(:gold, day) == (20 <= age < 40)
+  claim acorn.fits(:russet, day) == (40 <= age < 60)
+  claim acorn.fits(:brown, day) == (60 <= age < 80)
 }
 
 pub proof fn has_the_color_of_its_hole(acorn: Acorn, width: Width, day: Day) {

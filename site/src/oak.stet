@@ -24,13 +24,21 @@ pub type Oak {
 }
   // Every acorn in the tree is in a hole that it fits.
   claim every cell, acorn in @acorns { @holes.get(cell) is some(width) and acorn.fits(width, @day) }
+  // No method closes a hole or changes its width, even one that's added later.
+  claim every pub method { @has_holes_of(old self) }
 
 pub Oak is Json
 
 pub fn Oak.new(take holes: Picture = Map()) -> Oak { Oak { holes } }
 
+pub spec fn Oak.has_holes_of(self, other: Oak) -> Bool {
+  every cell, width in other.holes { @holes.get(cell) == width }
+}
+
 // Whether every hole shows the color that it was drilled for.
 pub fn Oak.is_whole(self) -> Bool {
+  claim result == every cell, _ in @holes { @acorns.has(cell) }
+
   @holes.all((cell, width) => @acorns.get(cell) is some(acorn) and acorn.color(@day) == width)
 }
 
@@ -44,7 +52,10 @@ pub fn Oak.acorns_of(self, color: Width) -> Size {
 pub fn Oak.drill(edit self, cell: Cell, width: Width) -> Bool {
   claim result == not old @holes.has(cell)
   claim if result { @holes.get(cell) == width }
-  claim every other, was in old @holes { @holes.get(other) == was }
+  claim every other: Cell {
+    other == cell or @holes.get(other) == (old @holes).get(other)
+  }
+
   claim identical(self, Oak { ..old self, holes: @holes })
 
   if @holes.has(cell) { return false }
@@ -65,8 +76,11 @@ pub fn Oak.refusal_to_press(self, cell: Cell) -> Refusal? {
 // Presses in a fresh acorn by hand, and returns whether it went in.
 pub fn Oak.press(edit self, cell: Cell) -> Bool {
   claim result == (is_harvest(@day) and @holes.get(cell) == :green and not old @acorns.has(cell))
-  claim if result { @acorns.has(cell) } else { identical(self, old self) }
-  claim every other, acorn in old @acorns { @acorns.get(other) == acorn }
+  claim if result { @acorns.get(cell) == freshest(@day) } else { identical(self, old self) }
+  claim every other: Cell {
+    other == cell or @acorns.get(other) == (old @acorns).get(other)
+  }
+
   claim identical(self, Oak { ..old self, acorns: @acorns })
 
   if @refusal_to_press(cell) is not none { return false }
