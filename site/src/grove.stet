@@ -7,9 +7,21 @@ import ./starters
 import ./world
 
 data Grove { oaks: List<Oak> }
-Grove is Json
+Grove is Json { is_saved = true }
 
-live saved = storage.slot("grove", Grove { oaks: [starters.oak_with(starters.sunflower)] })
+// An oak that's damaged is left out, so that it doesn't take the others with it.
+fn read_grove(text: Str) -> Grove? {
+  if json.try_decode<Grove>(text) is some(whole) { return whole }
+  document = try json.parse_object(text)
+  entries = try document.at("oaks").as_list()
+  Grove { oaks: entries.filter_map(entry => json.try_decode<Oak>(entry.json())) }
+}
+
+live saved = storage.slot(
+  "grove",
+  Grove { oaks: [starters.oak_with(starters.sunflower)] },
+  from_text: read_grove,
+)
 
 pub live others = @saved.value.oaks
 

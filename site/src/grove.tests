@@ -1,3 +1,4 @@
+import json
 import test_tabs { BrowserTab, css, open_tab, wait }
 import ./helpers { by_color, click_at, oak_on, open_with }
 
@@ -55,4 +56,42 @@ test "two tabs tend one oak, and neither closes the other's holes" {
 
   expect first.is_visible("Pause") and second.is_visible("Play")
   expect first.texts(css(".date")) == second.texts(css(".date"))
+}
+
+// The oak that the tab is at comes first.
+fn choices(tab: BrowserTab) -> List<Text> {
+  tab.click("Another oak")
+  titles = tab.texts(css(".choice b"))
+  tab.click("Stay here")
+  titles
+}
+
+fn open_with_grove(text: Str) -> BrowserTab {
+  tab = open_with(oak_on(76, [:green, :brown]))
+  tab.store(:local, "grove", text)
+  tab.reload()
+  tab
+}
+
+test "a damaged oak doesn't take the rest of the grove with it" {
+  one = json.encode(oak_on(76, [:green]))
+  three = json.encode(oak_on(0, [:gold, :gold, :gold]))
+  damaged = each(`{"day":900}`, "null", one.replace("green", "gold"))
+  text = `{"oaks":[` + [one, damaged, three].join(",") + "]}"
+  tab = open_with_grove(text)
+  expect choices(tab) == ["2 holes", "1 hole", "3 holes", "A bare oak"]
+  walk(tab, "3 holes")
+  tab.reload()
+  expect choices(tab) == ["3 holes", "2 holes", "1 hole", "A bare oak"]
+  expect tab.stored(:local, "grove.replaced") == text
+}
+
+test "a grove that can't be read at all is set aside, and gives way to the sunflower" {
+  text = each(`{"oaks":[{"year":1,"da`, `{"oaks":7}`, "[]")
+  tab = open_with_grove(text)
+  expect choices(tab) == ["2 holes", "224 holes", "A bare oak"]
+  walk(tab, "A bare oak")
+  tab.reload()
+  expect choices(tab) == ["0 holes", "2 holes", "224 holes", "A bare oak"]
+  expect tab.stored(:local, "grove.unread") == text
 }
