@@ -2,6 +2,7 @@
 // here.
 import json { Json }
 import storage
+import widgets/toasts
 import ./oak { Oak }
 import ./starters
 import ./world
@@ -28,13 +29,22 @@ pub live others = @saved.value.oaks
 // Each oak is saved in its new place before it leaves the old one, so that full storage can't lose
 // it.
 pub fn walk_to(next: Oak) {
-  here = copy world.tree
-  if not here.holes.is_empty() {
-    @saved.change(it => it.oaks.insert(0, here))
-    if @saved.has_failed { return forget(here) }
+  // A tab that was frozen has missed what the others saved.
+  was_in_grove = @others.has(next)
+  @saved.read_again()
+  here = world.newest_oak()
+  if was_in_grove and not @others.has(next) {
+    return toasts.show("That oak has changed in another tab. Have another look at the grove.")
   }
 
-  if world.stand_at(next) { forget(next) }
+  if not here.holes.is_empty() and not keep(here) { return forget(here) }
+  if world.stand_at(next, here) { forget(next) }
+}
+
+// Returns whether it was saved.
+fn keep(tree: Oak) -> Bool {
+  @saved.change(it => it.oaks.insert(0, tree))
+  not @saved.has_failed
 }
 
 fn forget(tree: Oak) {

@@ -1,6 +1,6 @@
 import json
 import test_tabs { BrowserTab, css, open_tab, wait }
-import ./helpers { by_color, click_at, oak_on, open_with }
+import ./helpers { by_color, click_at, oak_on, open_with, trunk }
 
 with test_tabs
 
@@ -94,4 +94,69 @@ test "a grove that can't be read at all is set aside, and gives way to the sunfl
   tab.reload()
   expect choices(tab) == ["0 holes", "2 holes", "224 holes", "A bare oak"]
   expect tab.stored(:local, "grove.unread") == text
+}
+
+test "two tabs that walk to different oaks end up at the later one, and lose neither" {
+  first = open_with(oak_on(76, [:green, :brown]))
+  second = open_tab("/")
+  second.click("Another oak")
+  walk(first, "A bare oak")
+  drill_middle(first)
+  second.click(css(".choice b", text: "224 holes"))
+  for tab in [first, second] {
+    expect choices(tab) == ["224 holes", "1 hole", "2 holes", "A bare oak"]
+  }
+
+  expect first.is_visible("Play") and second.is_visible("Pause")
+}
+
+fn drill_middle(tab: BrowserTab) {
+  for key in ["left", "enter"] { tab.press_in(trunk, key) }
+}
+
+// This tab still shows the oak with two holes, and one with a single hole in the grove. It was
+// frozen while another tab walked to that one, and drilled it twice more.
+fn open_behind_the_times() -> BrowserTab {
+  left = oak_on(76, [:green, :brown])
+  tab = open_with_grove(json.encode(Grove { oaks: [oak_on(0, [:gold])] }))
+  tab.click("Pause")
+  tab.store(:local, "grove", json.encode(Grove { oaks: [left] }), is_heard: false)
+  tab.store(:local, "oak", json.encode(oak_on(0, [:gold, :gold, :gold])), is_heard: false)
+  expect choices(tab) == ["2 holes", "1 hole", "A bare oak"]
+  tab
+}
+
+test "a tab that missed another's walk keeps the oak that it didn't know of" {
+  tab = open_behind_the_times()
+  walk(tab, "A bare oak")
+  tab.reload()
+  expect choices(tab) == ["0 holes", "3 holes", "2 holes", "A bare oak"]
+}
+
+test "a tab that missed another's drilling doesn't bring back the oak as it was" {
+  tab = open_behind_the_times()
+  walk(tab, "1 hole")
+  expect tab.is_visible("That oak has changed in another tab. Have another look at the grove.")
+  expect choices(tab) == ["3 holes", "2 holes", "A bare oak"]
+}
+
+test "a hole that couldn't be saved is kept by a walk, once there's room" {
+  tab = open_with(oak_on(76, [:green, :brown]))
+  tab.click("Pause")
+  tab.set_storage_full(true)
+  drill_middle(tab)
+  walk(tab, "A bare oak")
+  tab.set_storage_full(false)
+  walk(tab, "A bare oak")
+  tab.reload()
+  expect choices(tab) == ["0 holes", "3 holes", "224 holes", "A bare oak"]
+}
+
+test "an oak stays in the grove if the walk to it can't be saved" {
+  tab = open_with(oak_on(0, []))
+  tab.set_storage_full(true)
+  walk(tab, "224 holes")
+  expect choices(tab) == ["224 holes", "224 holes", "A bare oak"]
+  tab.reload()
+  expect choices(tab) == ["0 holes", "224 holes", "A bare oak"]
 }

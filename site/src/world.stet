@@ -102,9 +102,21 @@ pub fn skip_to(day: Day) {
   catch_up()
 }
 
-// Returns whether the change was saved.
-pub fn stand_at(next: Oak) -> Bool {
-  @saved.set(next)
+pub fn newest_oak() -> Oak {
+  @saved.read_again()
+  @tree
+}
+
+// Replaces the oak `left`, and never one that another tab has saved since. Returns whether the
+// change was made and saved.
+pub fn stand_at(next: Oak, left: Oak) -> Bool {
+  has_moved = @saved.change(it => {
+    if it != left { return false }
+    it = next
+    true
+  })
+
+  if not has_moved { return false }
   @is_playing = starts_by_itself(next)
   catch_up()
   not @saved.has_failed
