@@ -4,6 +4,7 @@ import ./acorn_art { AcornTemplate }
 import ./almanac { Almanac }
 import ./bustle { Bustle }
 import ./calendar { month_of }
+import ./grove
 import ./keys
 import ./menu { Menu }
 import ./mosaic { Mosaic }
@@ -14,6 +15,27 @@ import ./toolbox { Toolbox }
 import ./trunk { Trunk }
 import ./undergrowth { Undergrowth }
 import ./world
+
+// Holes never close. Any handler may tend the saved oak, but not so as to close or resize one.
+claim before world.update(was, now) { now.has_holes_of(was) }
+
+// An oak that has holes is only replaced once it's been saved in the grove.
+claim before world.replace_oak(left, _) { left.holes.is_empty() or grove.keep(left) returned true }
+
+// An oak only leaves the grove once it's been saved as the one on the page, or if it's the copy
+// that the grove couldn't save.
+claim before grove.Grove.remove(_, tree) {
+  world.stand_at(tree, _) returned true or grove.keep(tree) returned false
+}
+
+// There's no other way to save anything.
+claim never uses Storage.set except [
+  world.tend,
+  world.replace_oak,
+  grove.keep,
+  grove.forget,
+  sound.toggle,
+]
 
 task arrive { sharing.follow_link() }
 

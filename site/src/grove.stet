@@ -10,6 +10,23 @@ import ./world
 data Grove { oaks: List<Oak> }
 Grove is Json { is_saved = true }
 
+fn Grove.add(edit self, tree: Oak) {
+  claim identical(@oaks[..], [tree] + old @oaks)
+
+  @oaks.insert(0, tree)
+}
+
+// If two oaks are just alike, only the first goes.
+fn Grove.remove(edit self, tree: Oak) {
+  claim if (old @oaks).find(tree) is some(at) {
+    identical(@oaks[..], (old @oaks)[..at] + (old @oaks)[at + 1..])
+  } else {
+    identical(self, old self)
+  }
+
+  if @oaks.find(tree) is some(at) { _ = @oaks.remove(at) }
+}
+
 // An oak that's damaged is left out, so that it doesn't take the others with it.
 fn read_grove(text: Str) -> Grove? {
   if json.try_decode<Grove>(text) is some(whole) { return whole }
@@ -43,12 +60,10 @@ pub fn walk_to(next: Oak) {
 
 // Returns whether it was saved.
 fn keep(tree: Oak) -> Bool {
-  @saved.change(it => it.oaks.insert(0, tree))
+  claim Grove.add(_, tree) called and result == not @saved.has_failed
+
+  @saved.change(it => it.add(tree))
   not @saved.has_failed
 }
 
-fn forget(tree: Oak) {
-  @saved.change(it => {
-    if it.oaks.find(tree) is some(at) { _ = it.oaks.remove(at) }
-  })
-}
+fn forget(tree: Oak) { @saved.change(it => it.remove(tree)) }

@@ -83,10 +83,23 @@ fn least_seconds_in_day(tree: Oak) -> F64 {
 fn begin_day() {
   @day_seconds = 0.0
   helps = @is_helped
-  moves = @saved.change(it => pass_day(edit it, helps))
+  moves = tend(it => pass_day(edit it, helps))
   for move in in_chains(moves) { @bird.add(chore_for(move)) }
   if not @bird.rattling().is_empty() { sound.rattle() }
 }
+
+// Changes the newest saved oak, which another tab may have drilled.
+fn tend<R: Owned>(change: pure fn(edit Oak) -> R) -> R {
+  @saved.change(it => {
+    var changed = copy it
+    outcome = change(edit changed)
+    update(edit it, changed)
+    outcome
+  })
+}
+
+// This is a function so that the claim in app.stet can compare the two oaks.
+fn update(edit tree: Oak, take changed: Oak) { tree = changed }
 
 fn pass_day(edit tree: Oak, is_helped: Bool) -> List<Move> {
   if is_helped { tree.pass_day_with_help() } else { tree.pass_day() }
@@ -95,7 +108,7 @@ fn pass_day(edit tree: Oak, is_helped: Bool) -> List<Move> {
 // Every day on the way still happens, unseen.
 pub fn skip_to(day: Day) {
   helps = @is_helped
-  @saved.change(it => {
+  tend(it => {
     while it.day != day { _ = pass_day(edit it, helps) }
   })
 
@@ -107,19 +120,30 @@ pub fn newest_oak() -> Oak {
   @tree
 }
 
-// Replaces the oak `left`, and never one that another tab has saved since. Returns whether the
-// change was made and saved.
+// Returns whether the change was made and saved.
 pub fn stand_at(next: Oak, left: Oak) -> Bool {
-  has_moved = @saved.change(it => {
-    if it != left { return false }
-    it = next
-    true
-  })
+  claim if result {
+    replace_oak(left, next) returned true and not @saved.has_failed
+  }
 
-  if not has_moved { return false }
+  if not replace_oak(left, next) { return false }
   @is_playing = starts_by_itself(next)
   catch_up()
   not @saved.has_failed
+}
+
+// Only replaces the oak `left`, and never one that another tab has saved since.
+fn replace_oak(left: Oak, next: Oak) -> Bool {
+  @saved.change(it => replace_if_same(edit it, left, next))
+}
+
+fn replace_if_same(edit tree: Oak, left: Oak, next: Oak) -> Bool {
+  claim result == (old tree == left)
+  claim identical(tree, if result { next } else { old tree })
+
+  if tree != left { return false }
+  tree = next
+  true
 }
 
 // A bare oak waits to be drilled before its year begins.
@@ -144,11 +168,11 @@ pub fn toggle_help() { @is_helped = not @is_helped }
 
 pub fn drill(cell: Cell, width: Width) {
   if @tree.holes.has(cell) { return }
-  if @saved.change(it => it.drill(cell, width)) { @bird.add(:drill(cell)) }
+  if tend(it => it.drill(cell, width)) { @bird.add(:drill(cell)) }
 }
 
 pub fn press(cell: Cell) {
-  if @tree.refusal_to_press(cell) is not none or not @saved.change(it => it.press(cell)) { return }
+  if @tree.refusal_to_press(cell) is not none or not tend(it => it.press(cell)) { return }
   move = Move { acorn: freshest(@day), from: :basket, to: :hole(cell) }
 
   // If the bird has yet to drill or empty that hole, the acorn waits its turn.
