@@ -5,6 +5,18 @@ import ./calendar { is_ripe, sprouting_day }
 import ./grid { Cell }
 import ./oak { Move, Oak }
 
+pub spec fn all_hold(before: Oak, after: Oak, moves: [Move]) -> Bool {
+  identical(after.holes, before.holes)
+    and is_a_day_later(before, after)
+    and stays_while_it_fits(before, after)
+    and holds_while_ripe(before, after)
+    and keeps_every_acorn(before, after, moves)
+    and leaves_the_fallen_lying(before, after)
+    and drops_only_for_want_of_room(before, after, moves)
+    and sprouts_in_spring(before, after)
+    and reports_its_moves(before, after, moves)
+}
+
 // The date moves on by one day. No acorn outlasts the year, where it would be young again.
 pub spec fn is_a_day_later(before: Oak, after: Oak) -> Bool {
   if before.day < 364 {

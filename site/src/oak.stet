@@ -90,6 +90,7 @@ pub fn Oak.press(edit self, cell: Cell) -> Bool {
 
 // Goes on to the next day, and returns the moves that it brings.
 pub fn Oak.pass_day(edit self) -> List<Move> {
+  // These make up `day_rules.all_hold`, which is too much to prove here as one claim.
   claim identical(@holes, old @holes)
   claim day_rules.is_a_day_later(old self, self)
   claim day_rules.stays_while_it_fits(old self, self)
@@ -109,15 +110,7 @@ pub fn Oak.pass_day(edit self) -> List<Move> {
 
 // Passes a day, after which the woodpecker presses in the acorns that the picture needs.
 pub fn Oak.pass_day_with_help(edit self) -> List<Move> {
-  claim identical(@holes, old @holes)
-  claim day_rules.is_a_day_later(old self, self)
-  claim day_rules.stays_while_it_fits(old self, self)
-  claim day_rules.holds_while_ripe(old self, self)
-  claim day_rules.keeps_every_acorn(old self, self, result)
-  claim day_rules.leaves_the_fallen_lying(old self, self)
-  claim day_rules.drops_only_for_want_of_room(old self, self, result)
-  claim day_rules.sprouts_in_spring(old self, self)
-  claim day_rules.reports_its_moves(old self, self, result)
+  claim day_rules.all_hold(old self, self, result)
 
   // Any picture comes right on the ripe days, however late it was drilled.
   claim if is_ripe(@day) { @is_whole() }

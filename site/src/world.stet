@@ -3,6 +3,7 @@ import storage
 import ./acorn { Acorn, Width, freshest }
 import ./calendar { Day, is_harvest, is_ripe }
 import ./chains { in_chains }
+import ./day_rules
 import ./grid { Cell }
 import ./oak { Move, Oak }
 import ./sound
@@ -102,6 +103,10 @@ fn tend<R: Owned>(change: pure fn(edit Oak) -> R) -> R {
 fn update(edit tree: Oak, take changed: Oak) { tree = changed }
 
 fn pass_day(edit tree: Oak, is_helped: Bool) -> List<Move> {
+  claim day_rules.all_hold(old tree, tree, result)
+  claim if is_helped and is_ripe(tree.day) { tree.is_whole() }
+  claim is_helped or every move in result { move.from != :basket }
+
   if is_helped { tree.pass_day_with_help() } else { tree.pass_day() }
 }
 
