@@ -1,0 +1,69 @@
+import json
+import test_tabs { BrowserTab, css, open_blank_tab }
+import ./helpers { oak_on, trunk }
+import ./pattern
+
+with test_tabs
+
+type Deed = walk_to_bare | walk_to_latest | walk_to_earliest | drill | skip | reload
+
+// The other tab misses what a turn saves, unless `is_heard`.
+data Turn { is_second_tab: Bool, deed: Deed, is_heard: Bool }
+type Turns = List<Turn> where it.size <= 10
+
+fn open_in(browser: Str) -> BrowserTab {
+  tab = open_blank_tab(browser: browser)
+  tab.store(:local, "oak", json.encode(oak_on(70, [:brown])))
+  tab.store(:local, "grove", json.fill(`{"oaks": [?]}`, oak_on(70, [:gold])))
+  tab.store(:local, "sound", "false")
+  tab.set_frame_rate(1)
+  tab.visit("/")
+  tab
+}
+
+// The oak on the page comes first.
+fn saved_oaks(tab: BrowserTab) -> List<Oak> {
+  grove = json.parse(tab.stored(:local, "grove") else "")
+  var oaks = grove.at("oaks").decode<List<Oak>>()
+  oaks.insert(0, json.decode<Oak>(tab.stored(:local, "oak") else ""))
+  oaks
+}
+
+fn pictures_of(oaks: [Oak]) -> List<Text> {
+  oaks.filter(tree => not tree.holes.is_empty()).map(tree => pattern.to_link(tree.holes)).sorted()
+}
+
+fn act(tab: BrowserTab, deed: Deed) {
+  if deed is :walk_to_bare | :walk_to_latest | :walk_to_earliest { tab.click("Another oak") }
+  match deed {
+    :walk_to_bare => tab.click("A bare oak")
+    :walk_to_latest => tab.click(css(".choice:nth-child(2)"))
+    :walk_to_earliest => tab.click(css(".choice:nth-child({tab.count(css(".choice")) - 1})"))
+    :drill => for key in ["left", "enter"] { tab.press_in(trunk, key) }
+    :skip => tab.click(css(".almanac > button"))
+    :reload => tab.reload()
+  }
+}
+
+test "whatever two tabs do, no saved picture is lost, doubled or changed but by a drill" (
+  turns: Turns,
+) {
+  set_time_limit(180s)
+  tabs = [open_in("first"), open_in("second")]
+  for turn in turns {
+    (tab, other) = if turn.is_second_tab { (tabs[1], tabs[0]) } else { (tabs[0], tabs[1]) }
+    var expected = saved_oaks(tab)
+    act(tab, turn.deed)
+    after = saved_oaks(tab)
+    if turn.deed == :drill and after[0].holes.keys().last() is some(cell) {
+      _ = expected[0].drill(cell, :green)
+    }
+
+    expect pictures_of(after) == pictures_of(expected)
+
+    // The tabs are in browsers of their own, so that the test decides what each one hears.
+    for key in ["grove", "oak"] {
+      other.store(:local, key, tab.stored(:local, key), is_heard: turn.is_heard)
+    }
+  }
+}
