@@ -1,4 +1,5 @@
 import test_tabs { BrowserTab, becomes_true, css, open_tab, wait }
+import ./calendar
 import ./helpers { by_color, oak_on, open_with }
 
 with test_tabs
@@ -69,4 +70,23 @@ test "the wheel's star is at the middle of the ripe days" {
   tab = open_with(oak_on(77, []))
   expect tab.attribute(css(".hand"), "transform") == "rotate(76.4)"
   expect tab.count(css("[transform='rotate(76.4)'] > .ripe")) == 1
+}
+
+test "the page shows every date of the year, in order" {
+  set_time_limit(120s)
+  tab = open_with(oak_on(0, [:green]))
+  tab.click("8×")
+  for day in 1..=365 {
+    yesterday = date(tab)
+    expect becomes_true(5s, () => date(tab) != yesterday)
+    expect date(tab) == "{calendar.date_of(day % 365)}, Year {1 + day / 365}"
+  }
+}
+
+test "a bird that's told not to press doesn't do so on the days that are skipped" {
+  tab = open_with(oak_on(0, [:green, :gold]))
+  tab.click("The bird presses too")
+  tab.click("Skip to the ripe days")
+  expect date(tab) == "15 November, Year 1"
+  expect tab.count(css(".set .acorn, .fallen .acorn")) == 0
 }

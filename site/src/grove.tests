@@ -160,3 +160,27 @@ test "an oak stays in the grove if the walk to it can't be saved" {
   tab.reload()
   expect choices(tab) == ["0 holes", "224 holes", "A bare oak"]
 }
+
+test "a tab that missed another's drilling adds its hole to theirs" {
+  tab = open_behind_the_times()
+  drill_middle(tab)
+  tab.reload()
+  expect by_color(tab, ".holes .hole") == [1, 3, 0, 0]
+}
+
+test "of two oaks that are just alike, a walk takes only one from the grove" {
+  twin = oak_on(0, [:gold])
+  tab = open_with_grove(json.encode(Grove { oaks: [twin, twin] }))
+  tab.click("Another oak")
+  tab.click(css(".choice:nth-child(3)"))
+  expect choices(tab) == ["1 hole", "2 holes", "1 hole", "A bare oak"]
+}
+
+test "when the page's oak is damaged, it's set aside and the grove is untouched" {
+  tab = open_with_grove(json.encode(Grove { oaks: [oak_on(0, [:gold])] }))
+  tab.store(:local, "oak", `{"day":900}`)
+  tab.reload()
+  walk(tab, "1 hole")
+  expect choices(tab) == ["1 hole", "291 holes", "A bare oak"]
+  expect tab.stored(:local, "oak.unread") == `{"day":900}`
+}

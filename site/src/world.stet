@@ -139,6 +139,8 @@ pub fn stand_at(next: Oak, left: Oak) -> Bool {
 
 // Only replaces the oak `left`, and never one that another tab has saved since.
 fn replace_oak(left: Oak, next: Oak) -> Bool {
+  claim if result { replace_if_same(_, left, next) returned true }
+
   @saved.change(it => replace_if_same(edit it, left, next))
 }
 
