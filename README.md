@@ -21,29 +21,53 @@ The ⓘ button lists the keys.
 
 ## The rules
 
-These are proved of the oak and its acorns, for every picture and every day.
+### Proved of an oak
+
+These hold for every picture and every day. The ones in day_rules.stet are claimed of `Oak.pass_day`, of `Oak.pass_day_with_help`, and of `world.pass_day`, which is what the page calls.
 
 | Rule | Claimed at |
 |-|-|
-| An acorn is picked fat and green, and only ever shrinks. None is left when the calendar starts over. | `arrives_fat_and_green`, `only_shrinks`, `Oak.pass_day` |
+| An acorn is picked fat and green, only ever shrinks, and fits each width for twenty days. | `arrives_fat_and_green`, `only_shrinks`, `fits_each_width_for_twenty_days` |
 | Every acorn in the tree fits its hole, and has that hole's color. | `Oak`, `has_the_color_of_its_hole` |
-| An acorn stays put exactly as long as it fits. Drilling and pressing never dislodge one. | `Oak.pass_day`, `pass_day_with_help`, `drill`, `press` |
-| A hole never closes, or changes its width. | The same four |
-| A loose acorn only drops if every hole that it would fit is taken. | `Oak.rehouse` |
-| Moving and dropping lose no acorn, and add none. This leaves out the two days when fallen ones sprout or rot. | `Oak.pass_day` |
-| If the bird presses too, every hole has an acorn of its color once a ripe day's moves are made. Nothing loosens from one ripe day to the next. | `Oak.pass_day_with_help`, `pass_day` |
-| When they sprout, one to four fallen acorns become as many saplings, or none if none fell. | `Ground.sprout` |
+| A hole never closes, or changes its width. | `Oak`, for every public method |
+| A drill adds just its one hole, and a press just its one fresh acorn. Neither dislodges an acorn. | `Oak.drill`, `Oak.press` |
+| If the bird presses too, every hole has an acorn of its color once a ripe day's moves are made. If it doesn't, a day adds no acorn. | `world.pass_day` |
+| The date moves on by one day. No acorn is left from the old year when the new one begins. | `day_rules.is_a_day_later` |
+| An acorn stays put exactly as long as it fits. Nothing loosens from one ripe day to the next. | `stays_while_it_fits`, `holds_while_ripe` |
+| No acorn is lost or swapped for one of another age, until it sprouts or rots. The only new ones come from the basket. | `keeps_every_acorn` |
+| A loose acorn goes to a tighter hole or drops, and each move that's reported really happened. | `reports_its_moves` |
+| It only drops if every hole that it would fit is taken, and not by an acorn that the bird took from the basket that day. It then lies where it fell. | `drops_only_for_want_of_room`, `leaves_the_fallen_lying` |
+| On one day of the year, one to four fallen acorns become saplings where they lay, or none if none fell. No sapling is ever lost. | `sprouts_in_spring` |
+| Putting a day's moves in chains leaves none out, and adds none. | `in_chains` |
 
-The rest is only tested:
+### Proved of the page
 
-- That the page draws what the oak holds, with the right counts, dates and news. A day's moves are settled at its start, and the bird then acts them out.
-- That those moves are reported truly, go to tighter holes, and are shown in chains.
+The claims at the top of app.stet cover every handler and task, including any that's added later.
+
+- The saved oak keeps every hole at its width, until a walk replaces it.
+- A walk only replaces an oak that has holes once that very oak has been saved in the grove.
+- An oak is only taken from the grove once it's been saved as the one on the page, or to take back a copy that the grove couldn't save.
+- Only five small functions can write to storage: the four that those rules are about, and the sound's switch.
+
+### Where the proofs stop
+
+- They don't say that a call ends, or that it never panics. Indexes and sums that the compiler can't prove safe are checked at run time.
+- The page's claims rest on Stet's experimental model of a page. They say what a handler may do, and a page that saved nothing would keep them too.
+- They're about the oaks that are handed to Stet's storage slots, and not the text that's stored. They wouldn't notice an extra write inside one of those five functions, or a walk that took two identical oaks from the grove.
+- A browser has no lock on its storage, so if two tabs save within a few milliseconds, one change can be lost. Holes last only as long as that storage does.
+
+### Only tested
+
+- That the ripe days are 15 to 19 November, that acorns sprout on 21 March, and that the page goes through every date.
+- That the page draws what the oak holds, with the right counts, dates and news. A day's moves are settled at its start, and the bird then acts them out in chains.
+- That a loose acorn takes the nearest hole, unless another has just been freed.
 - That the two starters are whole for just the five ripe days, and use only green acorns. A very small picture, or one that you fill by hand, can be whole for longer.
-- That acorns sprout in spring, where they lay.
-- That holes outlast a reload, a second tab and a walk to another oak. They last only as long as the browser's storage does, and a save that's damaged gives way to the owl.
-- The pointer, touch, keys, links and layout.
+- That an oak comes back from a reload as it was, and that a walk arrives at the oak that was chosen. If storage is full, an oak that can't be kept isn't left, and a walk that's only half saved leaves a spare copy in the grove.
+- That two tabs lose no picture between them, even if one has missed what the other saved. All tabs stand at the same oak, so the later walk wins. A tab that chooses an oak which has since changed is asked to look again.
+- That a damaged oak is left out of the grove, and the others are kept. A grove that can't be read at all gives way to the sunflower, and the page's own oak to the owl. The next save sets the damaged text aside, under grove.replaced, grove.unread or oak.unread.
+- The pointer, touch, keys, switches, links and layout.
 
-No test listens to the sounds, or watches the animations that are done in CSS.
+No test listens to the sounds, watches the animations that are done in CSS, or grows more than the twenty saplings that are drawn.
 
 ## The code
 
@@ -51,7 +75,7 @@ It's all in site/src, with each file's tests and styles beside it.
 
 | Part | Files |
 |-|-|
-| The rules | oak, acorn, ground, calendar, grid |
+| The rules | oak, day_rules, acorn, ground, calendar, grid |
 | Other plain functions | woodpecker, chains, news, pattern, starters, stage, tiles, limbs |
 | State | world, hand, keys, grove, sharing, sound |
 | The scene | scenery, mosaic, undergrowth, bustle, trunk, acorn_art, bird_art |

@@ -1,5 +1,5 @@
 // What one day may do to an oak. Each rule compares the oak before and after, and is claimed of
-// every function that passes a day. None of this runs.
+// both ways to pass a day. None of this runs.
 import ./acorn { Acorn }
 import ./calendar { is_ripe, sprouting_day }
 import ./grid { Cell }
