@@ -184,3 +184,14 @@ test "when the page's oak is damaged, it's set aside and the grove is untouched"
   expect choices(tab) == ["1 hole", "291 holes", "A bare oak"]
   expect tab.stored(:local, "oak.unread") == `{"day":900}`
 }
+
+test "an oak isn't lost if another tab's clock saves over the walk to it" {
+  tab = open_with_grove(json.encode(Grove { oaks: [oak_on(0, [:gold])] }))
+  walk(tab, "1 hole")
+
+  // The other tab hadn't yet heard of the walk, and passed a day at the oak that was left.
+  tab.store(:local, "oak", json.encode(oak_on(77, [:green, :brown])), is_heard: each(true, false))
+  wait(1s)
+  tab.reload()
+  expect choices(tab) == ["2 holes", "1 hole", "2 holes", "A bare oak"]
+}
