@@ -67,3 +67,33 @@ test "whatever two tabs do, no saved picture is lost, doubled or changed but by 
     }
   }
 }
+
+fn has_picture(oaks: [Oak], wanted: Oak) -> Bool {
+  oaks.any(tree => wanted.holes.all((cell, width) => tree.holes.get(cell) == width))
+}
+
+test "when two tabs act in the same instant, every picture that either saved is kept" {
+  set_time_limit(180s)
+  tabs = [open_in("first"), open_in("second")]
+  keys = ["grove", "oak"]
+  before = keys.map(key => tabs[0].stored(:local, key))
+  for tab in tabs {
+    act(tab, each(Deed.walk_to_bare, Deed.walk_to_latest, Deed.drill, Deed.skip))
+  }
+
+  made = tabs.flat_map(tab => saved_oaks(tab))
+
+  // Where both have written a key, either text may be the one that stays.
+  var late_writes = List<(BrowserTab, Text, Text?)>()
+  for i, key in keys {
+    favored = each(0, 1)
+    winner = if tabs[favored].stored(:local, key) == before[i] { 1 - favored } else { favored }
+    late_writes.push((tabs[1 - winner], key, tabs[winner].stored(:local, key)))
+  }
+
+  for (loser, key, text) in late_writes { loser.store(:local, key, text) }
+
+  // The tab that heard last has the final word.
+  kept = saved_oaks(late_writes[1].0)
+  for tree in made { expect has_picture(kept, tree) }
+}
