@@ -54,7 +54,7 @@ The claims at the top of app.stet cover every handler and task, including any th
 - They don't say that a call ends, or that it never panics. Indexes and sums that the compiler can't prove safe are checked at run time.
 - The page's claims rest on Stet's experimental model of a page. They say what a handler may do, and a page that saved nothing would keep them too.
 - They're about the oaks that are handed to Stet's storage slots, and not the text that's stored. They wouldn't notice an extra write inside one of those five functions, or a walk that took two identical oaks from the grove.
-- A browser has no lock on its storage, so if two tabs save within a few milliseconds, one change can be lost. Holes last only as long as that storage does.
+- They're about one tab. A browser has no lock on its storage, so if two tabs save within a few milliseconds, one saves over the other. Holes last only as long as that storage does.
 
 ### Only tested
 
@@ -64,6 +64,7 @@ The claims at the top of app.stet cover every handler and task, including any th
 - That the two starters are whole for just the five ripe days, and use only green acorns. A very small picture, or one that you fill by hand, can be whole for longer.
 - That an oak comes back from a reload as it was, and that a walk arrives at the oak that was chosen. If storage is full, an oak that can't be kept isn't left, and a walk that's only half saved leaves a spare copy in the grove.
 - That two tabs lose no picture between them, even if one has missed what the other saved. All tabs stand at the same oak, so the later walk wins. A tab that chooses an oak which has since changed is asked to look again.
+- That a tab whose oak is saved over puts it in the grove, unless another oak has all its holes. The tab has to be open still, and a day or a press that's saved over isn't brought back.
 - That a damaged oak is left out of the grove, and the others are kept. A grove that can't be read at all gives way to the sunflower, and the page's own oak to the owl. The next save sets the damaged text aside, under grove.replaced, grove.unread or oak.unread.
 - The pointer, touch, keys, switches, links and layout.
 

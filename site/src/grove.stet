@@ -58,6 +58,15 @@ pub fn walk_to(next: Oak) {
   if world.stand_at(next, here) { forget(next) }
 }
 
+// Holes never close, so if no saved oak has all of this one's, another tab has saved over it.
+pub fn keep_if_lost(tree: Oak) {
+  @saved.read_again()
+  if world.tree.covers(tree) or @others.any(other => other.covers(tree)) { return }
+  if keep(tree) {
+    toasts.show("Another tab saved at the same moment. Your oak is waiting in the grove.")
+  }
+}
+
 // Returns whether it was saved.
 fn keep(tree: Oak) -> Bool {
   claim Grove.add(_, tree) called and result == not @saved.has_failed

@@ -195,3 +195,10 @@ test "an oak isn't lost if another tab's clock saves over the walk to it" {
   tab.reload()
   expect choices(tab) == ["2 holes", "1 hole", "2 holes", "A bare oak"]
 }
+
+test "an open tab doesn't bring back an oak when the page's storage is cleared" {
+  tab = open_with(oak_on(76, [:green, :brown]))
+  drill_middle(tab)
+  tab.store(:local, "oak", none)
+  expect choices(tab) == ["291 holes", "224 holes", "A bare oak"]
+}

@@ -35,6 +35,12 @@ pub spec fn Oak.has_holes_of(self, other: Oak) -> Bool {
   every cell, width in other.holes { @holes.get(cell) == width }
 }
 
+pub fn Oak.covers(self, other: Oak) -> Bool {
+  claim result == @has_holes_of(other)
+
+  other.holes.all((cell, width) => @holes.get(cell) == width)
+}
+
 // Whether every hole shows the color that it was drilled for.
 pub fn Oak.is_whole(self) -> Bool {
   claim result == every cell, _ in @holes { @acorns.has(cell) }

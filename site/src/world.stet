@@ -5,6 +5,7 @@ import ./calendar { Day, is_harvest, is_ripe }
 import ./chains { in_chains }
 import ./day_rules
 import ./grid { Cell }
+import ./grove
 import ./oak { Move, Oak }
 import ./sound
 import ./starters
@@ -18,6 +19,9 @@ pub table Pace | times: Int {
 
 // The saved oak is the only one. When another tab changes it, this tab stops its clock and watches.
 live saved = storage.slot("oak", starters.first_oak(), on.outside_change: stand_by())
+
+// A browser has no lock on its storage, so another tab may save over this before hearing of it.
+var last_saved_here: Oak? = none
 
 pub live tree = @saved.value
 pub live day = @tree.day
@@ -91,12 +95,15 @@ fn begin_day() {
 
 // Changes the newest saved oak, which another tab may have drilled.
 fn tend<R: Owned>(change: pure fn(edit Oak) -> R) -> R {
-  @saved.change(it => {
+  outcome = @saved.change(it => {
     var changed = copy it
-    outcome = change(edit changed)
+    answer = change(edit changed)
     update(edit it, changed)
-    outcome
+    answer
   })
+
+  @last_saved_here = @tree
+  outcome
 }
 
 // This is a function so that the claim in app.stet can compare the two oaks.
@@ -132,6 +139,7 @@ pub fn stand_at(next: Oak, left: Oak) -> Bool {
   }
 
   if not replace_oak(left, next) { return false }
+  @last_saved_here = next
   @is_playing = starts_by_itself(next)
   catch_up()
   not @saved.has_failed
@@ -167,6 +175,10 @@ fn catch_up() {
 fn stand_by() {
   @is_playing = false
   catch_up()
+  own = @last_saved_here.take() else return
+
+  // Someone who has cleared the page's storage doesn't want their oak back.
+  if @saved.found is not none { grove.keep_if_lost(own) }
 }
 
 pub fn toggle_play() { @is_playing = not @is_playing }
