@@ -117,3 +117,33 @@ test "an acorn that's pressed into a rattling hole waits until the bird has empt
   wait(4s)
   expect has_acorn(tab, ".set .green", 60, 190) and has_acorn(tab, ".set .gold", 90, 190)
 }
+
+// The holes that the bird has yet to reach count too.
+fn holes_made(tab: BrowserTab) -> Int { tab.count(css(".holes .hole, .chalk")) }
+
+test "a double click on an oak in the grove doesn't drill it" {
+  tab = open_with(oak_on(100, []))
+  tab.click("Another oak")
+  tab.double_click("A bare oak")
+  expect holes_made(tab) == 0
+}
+
+test "a touch with three fingers doesn't drill" {
+  tab = open_with(oak_on(100, []))
+  for finger in 1..=3 {
+    tab.finger_down(trunk, F64(finger) * 120.0, 190, finger: finger)
+  }
+
+  for finger in 1..=3 { tab.finger_up(finger: finger) }
+
+  expect holes_made(tab) == 0
+}
+
+test "a stroke ends when the browser takes the pointer away, as it does for a context menu" {
+  tab = open_with(oak_on(100, []))
+  tab.point_at(trunk, 60, 190)
+  tab.pointer_down()
+  tab.fire_event(trunk, "lostpointercapture")
+  tab.point_at(trunk, 300, 190)
+  expect holes_made(tab) == 1
+}
