@@ -121,11 +121,22 @@ test "an acorn that's pressed into a rattling hole waits until the bird has empt
 // The holes that the bird has yet to reach count too.
 fn holes_made(tab: BrowserTab) -> Int { tab.count(css(".holes .hole, .chalk")) }
 
-test "a double click on an oak in the grove doesn't drill it" {
+test "a double click that closes a dialog doesn't drill, though a later click there does" {
+  (dialog, button) = each(
+    ("Another oak", ".choice:last-child"),
+    ("Another oak", ".choice[aria-current]"),
+    ("Another oak", "dialog footer button"),
+    ("Help", "dialog footer button"),
+  )
+
   tab = open_with(oak_on(100, []))
-  tab.click("Another oak")
-  tab.double_click("A bare oak")
+  tab.click(dialog)
+  tab.double_click(css(button))
   expect holes_made(tab) == 0
+  wait(1s)
+  tab.pointer_down()
+  tab.pointer_up()
+  expect holes_made(tab) == 1
 }
 
 test "a touch with three fingers doesn't drill" {
@@ -137,6 +148,38 @@ test "a touch with three fingers doesn't drill" {
   for finger in 1..=3 { tab.finger_up(finger: finger) }
 
   expect holes_made(tab) == 0
+}
+
+// Each number puts that finger down on a new cell, or lifts it. Any that are left then lift too.
+// Returns how many were alone on the trunk all the while.
+fn touch(tab: BrowserTab, fingers: [Int], edit cell: Int) -> Int {
+  var down = List<Int>(), is_alone = false, taps = 0
+  for finger in fingers {
+    if down.has(finger) {
+      tab.finger_up(finger: finger)
+      down.retain(other => other != finger)
+      if is_alone { taps += 1 }
+    } else {
+      cell += 1
+      tab.finger_down(trunk, stage.center_of(cell).x, stage.center_of(cell).y, finger: finger)
+      is_alone = down.is_empty()
+      down.push(finger)
+    }
+  }
+
+  for finger in down { tab.finger_up(finger: finger) }
+
+  if is_alone { taps + down.size } else { taps }
+}
+
+test "however fingers come and go, only one that was alone on the trunk drills" {
+  set_time_limit(180s)
+  tab = open_with(oak_on(100, []))
+  var cell = 0, taps = 0
+  for choice in 0..27 {
+    taps += touch(tab, [1, choice / 9 + 1, choice / 3 % 3 + 1, choice % 3 + 1], edit cell)
+    expect holes_made(tab) == taps
+  }
 }
 
 test "a stroke ends when the browser takes the pointer away, as it does for a context menu" {
