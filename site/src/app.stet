@@ -5,6 +5,7 @@ import ./almanac { Almanac }
 import ./bustle { Bustle }
 import ./calendar { month_of }
 import ./grove
+import ./hand
 import ./keys
 import ./menu { Menu }
 import ./mosaic { Mosaic }
@@ -69,7 +70,7 @@ view Page() {
       <Almanac/>
       <Menu/>
     </div>
-    <toasts.ToastList/>
+    <toasts.ToastList on.pointerup={hand.wait_out_double_click()}/>
     <tooltips.Tooltips/>
   </main>
 }

@@ -25,6 +25,7 @@ pub var aim: Cell? = none
 pub var refusal: Refusal? = none
 
 var stroke: Stroke? = none
+var fingers_down = Set<Int>()
 
 pub live aimed_cells: List<Cell> = if @aim is some(cell) { with_mirror_image(cell) } else { [] }
 
@@ -36,12 +37,19 @@ pub fn choose(tool: Tool) {
 pub fn toggle_mirror() { @is_mirrored = not @is_mirrored }
 
 pub fn pointer_down(event: PointerEvent) {
-  if event.button != 0 or (@stroke is some(stroke) and stroke.pointer != event.id) {
-    return let_go()
-  }
+  is_alone = @fingers_down.is_empty() and (@stroke?.pointer else event.id) == event.id
+  if event.touch { @fingers_down.add(event.id) }
+  if event.button != 0 or not is_alone or wait_out_double_click.running { return let_go() }
 
   @stroke = Stroke { pointer: event.id, at: point_in_scene(event) }
   if not event.touch { extend_stroke(point_in_scene(event)) }
+}
+
+// If the first half of a double click closes a dialog or a toast, the second lands on the trunk.
+pub action wait_out_double_click() {
+  restart if running
+
+  await sleep(500ms)
 }
 
 pub fn pointer_move(event: PointerEvent) {
@@ -56,7 +64,16 @@ fn is_sideways(swipe: Point) -> Bool { swipe.x.abs() > max(swipe.y.abs(), finger
 
 pub fn pointer_up() {
   if @stroke is some(stroke) and not stroke.has_begun { extend_stroke(stroke.at) }
-  @stroke = none
+  end_stroke()
+}
+
+// A context menu takes the pointer away, and the button is never heard to come up.
+pub fn end_stroke() { @stroke = none }
+
+// A finger leaves when it lifts, or when the browser takes it over to scroll.
+pub fn pointer_leave(event: PointerEvent) {
+  _ = @fingers_down.swap_remove(event.id)
+  let_go()
 }
 
 pub fn let_go() {

@@ -122,6 +122,7 @@ test "an acorn that's pressed into a rattling hole waits until the bird has empt
 fn holes_made(tab: BrowserTab) -> Int { tab.count(css(".holes .hole, .chalk")) }
 
 test "a double click that closes a dialog doesn't drill, though a later click there does" {
+  set_time_limit(120s)
   (dialog, button) = each(
     ("Another oak", ".choice:last-child"),
     ("Another oak", ".choice[aria-current]"),
@@ -129,13 +130,27 @@ test "a double click that closes a dialog doesn't drill, though a later click th
     ("Help", "dialog footer button"),
   )
 
+  // At this size, each of those buttons lies over a cell.
   tab = open_with(oak_on(100, []))
+  tab.resize(1600, 1200)
   tab.click(dialog)
   tab.double_click(css(button))
   expect holes_made(tab) == 0
   wait(1s)
   tab.pointer_down()
   tab.pointer_up()
+  expect holes_made(tab) == 1
+}
+
+test "a double click that dismisses a toast over the trunk doesn't drill" {
+  tab = open_with(oak_on(100, []))
+  tab.resize(390, 500)
+  tab.visit("/?picture=gyy")
+  tab.scroll_by(trunk, 0, 300)
+  tab.double_click(css(".toasts button"))
+  expect holes_made(tab) == 0
+  wait(1s)
+  tab.pointer_down()
   expect holes_made(tab) == 1
 }
 

@@ -1,6 +1,7 @@
 // The buttons for everything that isn't the oak itself.
 import icons { Icon }
 import ./grove_dialog { GroveDialog }
+import ./hand
 import ./help_dialog { HelpDialog }
 import ./sharing
 import ./sound
@@ -9,8 +10,14 @@ pub view Menu() {
   var shows_grove = false
   var shows_help = false
 
-  if @shows_help { <HelpDialog on.close={@shows_help = false}/> }
-  if @shows_grove { <GroveDialog on.close={@shows_grove = false}/> }
+  fn close_dialog() {
+    @shows_grove = false
+    @shows_help = false
+    hand.wait_out_double_click()
+  }
+
+  if @shows_help { <HelpDialog on.close={close_dialog()}/> }
+  if @shows_grove { <GroveDialog on.close={close_dialog()}/> }
   <div class="panel menu">
     <button class="walk" on.click={@shows_grove = true}>
       <Icon name={icons.trees}/>"Another oak"

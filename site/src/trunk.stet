@@ -18,7 +18,8 @@ pub view Trunk() {
     on.pointermove={hand.pointer_move(event)}
     on.pointerup={hand.pointer_up()}
     on.pointercancel={hand.let_go()}
-    on.pointerleave={hand.let_go()}
+    on.pointerleave={hand.pointer_leave(event)}
+    on.lostpointercapture={hand.end_stroke()}
     on.blur={hand.let_go()}
     on.keydown.up.prevent={hand.move_aim(:up)}
     on.keydown.down.prevent={hand.move_aim(:down)}
