@@ -117,3 +117,22 @@ test "four acorns that are pressed in by hand at the right times make a whole pi
   _ = moves_on(edit oak, 75)
   expect oak.is_whole()
 }
+
+// The days on which this oak is whole, from tomorrow until spring, if the bird does the pressing.
+fn whole_days(take oak: Oak) -> List<Int> {
+  var days = List<Int>()
+  while oak.day < 200 {
+    _ = oak.pass_day_with_help()
+    if oak.is_whole() { days.push(oak.day) }
+  }
+
+  days
+}
+
+test "a picture that's drilled on the eve of the ripe days thins when they're over" {
+  var oak = Oak()
+  _ = moves_on(edit oak, 74)
+  for cell in 0..40 { _ = oak.drill(cell, Width.all[cell % 4]) }
+
+  expect whole_days(oak) == [75, 76, 77, 78, 79]
+}
