@@ -136,3 +136,17 @@ test "a picture that's drilled on the eve of the ripe days thins when they're ov
 
   expect whole_days(oak) == [75, 76, 77, 78, 79]
 }
+
+// An acorn fits for twenty days, so it takes two of one color to make fewer.
+test "whenever it's drilled, a picture with two holes alike is whole on just the ripe days" (
+  others: Picture,
+  width: Width,
+) {
+  drilled_on = each(0, 19, 45, 60, 73, 74, 75, 78, 79)
+  var oak = Oak()
+  while oak.day < drilled_on { _ = oak.pass_day() }
+  for cell in 0..2 { _ = oak.drill(cell, width) }
+  for cell, other in others { _ = oak.drill(cell, other) }
+
+  expect whole_days(oak) == [75, 76, 77, 78, 79].filter(day => day > drilled_on)
+}
