@@ -61,7 +61,8 @@ The claims at the top of app.stet cover every handler and task, including any th
 - That the ripe days are 15 to 19 November, that acorns sprout on 21 March, and that the page goes through every date.
 - That the page draws what the oak holds, with the right counts, dates and news. A day's moves are settled at its start, and the bird then acts them out in chains.
 - That a loose acorn takes the nearest hole, unless another has just been freed.
-- That the two starters are whole for just the five ripe days, and use only green acorns. A very small picture, or one that you fill by hand, can be whole for longer.
+- That a picture that's drilled in one day and filled by the bird is whole on no days but the ripe ones. It can be whole for longer, or earlier, if you add to it while acorns are in it, if you press by hand, or if it has no two holes alike.
+- That the two starters use only green acorns.
 - That an oak comes back from a reload as it was, and that a walk arrives at the oak that was chosen. If storage is full, an oak that can't be kept isn't left, and a walk that's only half saved leaves a spare copy in the grove.
 - That two tabs lose no picture between them, even if one has missed what the other saved. All tabs stand at the same oak, so the later walk wins. A tab that chooses an oak which has since changed is asked to look again.
 - That a tab whose oak is saved over puts it in the grove, unless another oak has all its holes. The tab has to be open still, and a day or a press that's saved over isn't brought back.

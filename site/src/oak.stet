@@ -122,9 +122,20 @@ pub fn Oak.pass_day_with_help(edit self) -> List<Move> {
   claim if is_ripe(@day) { @is_whole() }
 
   var moves = @pass_day()
-  if is_ripe(@day) { @fill_gaps(edit moves) } else if is_harvest(@day) { @stock(edit moves) }
+  if is_harvest(@day) { @press_from_basket(edit moves) }
 
   moves
+}
+
+fn Oak.press_from_basket(edit self, edit moves: List<Move>) {
+  claim @adds_to(old self)
+  claim @adds_from_basket(old self, old moves, moves)
+  claim if is_ripe(@day) {
+    every cell, _ in @holes { @acorns.has(cell) }
+  }
+
+  @stock(edit moves)
+  if is_ripe(@day) { @fill_gaps(edit moves) }
 }
 
 // Whether this is the oak `before` on the same day, with every acorn that it had still in place.
@@ -288,6 +299,8 @@ fn Oak.missing_acorns(self) -> List<Acorn> {
   missing
 }
 
+// This makes a ripe picture whole, whatever `stock` has planned. Its acorns would all loosen on one
+// day, so it comes last.
 fn Oak.fill_gaps(edit self, edit moves: List<Move>) {
   proved require is_ripe(@day)
   claim @adds_to(old self)
