@@ -12,10 +12,13 @@ import ./mosaic { Mosaic }
 import ./scenery { Scenery }
 import ./sharing
 import ./sound
+import ./speaker { BrowserSpeaker, Speaker }
 import ./toolbox { Toolbox }
 import ./trunk { Trunk }
 import ./undergrowth { Undergrowth }
 import ./world
+
+with Speaker = BrowserSpeaker {}
 
 // Holes never close. Any handler may tend the saved oak, but not so as to close or resize one.
 claim before world.update(was, now) { now.has_holes_of(was) }

@@ -1,7 +1,7 @@
 // The knocks and rattles, which are all made by striking one small synthesized wood block.
-import browser
 import storage
 import ./acorn { Width }
+import ./speaker { Speaker }
 
 // At a fast pace, sounds that come closer together than this many seconds are left out.
 const least_gap = 0.05
@@ -9,7 +9,6 @@ const least_gap = 0.05
 live saved_choice = storage.slot("sound", true)
 pub live is_on = @saved_choice.value
 
-var audio: AudioContext? = none
 var last_sound_time = 0.0
 
 // A smaller acorn rings higher, so a chain of moves plays a falling chord.
@@ -25,18 +24,8 @@ pub fn toggle() {
   wake()
 }
 
-// A browser allows sound only after a click or a key press, so those call this.
 pub fn wake() {
-  if not @is_on { return }
-  if @audio is none and window.supports("AudioContext") { @audio = AudioContext() }
-  if @audio is some(context) and context.state != :running { resume(context) }
-}
-
-// The page works without sound, so it doesn't matter if the browser refuses.
-action resume(context: AudioContext) {
-  restart if running
-
-  await context.resume() catch _ {}
+  if @is_on { Speaker.wake() }
 }
 
 pub fn drum(width: Width) {
@@ -68,25 +57,12 @@ pub fn chime() {
 }
 
 fn take_turn() -> Bool {
-  now = @audio?.current_time else return false
+  now = Speaker.time() else return false
   if now - @last_sound_time < least_gap { return false }
   @last_sound_time = now
   true
 }
 
-// The quick drop in pitch at the start is what makes it sound struck.
 fn strike(pitch: F64, loudness: F64, ring: F64 = 0.1, delay: F64 = 0.0) {
-  if not @is_on { return }
-  context = @audio else return
-  start = context.current_time + delay
-  tone = OscillatorNode(context, type: :triangle)
-  tone.frequency.set_value_at_time(pitch * 1.8, start)
-  tone.frequency.exponential_ramp_to_value_at_time(pitch, start + 0.008)
-  volume = GainNode(context)
-  volume.gain.set_value_at_time(loudness, start)
-  volume.gain.exponential_ramp_to_value_at_time(0.001, start + ring)
-  tone.connect(volume)
-  volume.connect(context.destination)
-  tone.start(start)
-  tone.stop(start + ring)
+  if @is_on { Speaker.strike(pitch, loudness, ring, delay) }
 }

@@ -1,0 +1,48 @@
+import test_tabs { BrowserTab, becomes_true, css, wait }
+import ./helpers { oak_on, open_with, trunk }
+import ./oak { Oak }
+
+with test_tabs, Speaker = SilentSpeaker {}
+
+type SilentSpeaker {}
+
+SilentSpeaker is Speaker {
+  fn wake(self) {}
+  fn time(self) -> F64? { F64(Clock.now().ms()) / 1000.0 }
+  fn strike(self, _pitch: F64, _loudness: F64, _ring: F64, _delay: F64) {}
+}
+
+fn open_aloud(tree: Oak) -> BrowserTab {
+  tab = open_with(tree)
+  tab.click("Sound")
+  tab
+}
+
+// Each sound can be told by how long it rings.
+table Heard | ring: F64 | strikes: Int {
+  rattles   | 0.02      | 6
+  drums     | 0.04      | 5
+  thuds     | 0.1       | 1
+  taps      | 0.22      | 1
+  chimes    | 2.0       | 4
+}
+
+fn count(sound: Heard) -> Int {
+  Speaker.strike.calls.count(call => call.args.ring == sound.ring) / sound.strikes
+}
+
+test "a hole is drummed, its acorn tapped in, and the whole picture chimes" {
+  tab = open_aloud(oak_on(74, []))
+  for key in ["left", "enter", "p"] { tab.press_in(trunk, key) }
+
+  wait(8s)
+  expect Heard.all.map(count) == [0, 1, 0, 1, 1]
+}
+
+test "an acorn rattles and thuds as it drops, unless the sound is off" {
+  tab = open_aloud(oak_on(94, [:green]))
+  is_aloud = each(true, false)
+  if not is_aloud { tab.click("Sound") }
+  expect becomes_true(5s, () => tab.count(css(".fallen .acorn")) == 1)
+  expect Heard.all.map(count) == if is_aloud { [1, 0, 1, 0, 0] } else { [0, 0, 0, 0, 0] }
+}
