@@ -46,3 +46,9 @@ test "an acorn rattles and thuds as it drops, unless the sound is off" {
   expect becomes_true(5s, () => tab.count(css(".fallen .acorn")) == 1)
   expect Heard.all.map(count) == if is_aloud { [1, 0, 1, 0, 0] } else { [0, 0, 0, 0, 0] }
 }
+
+test "an acorn is heard to rattle, though another has only just landed" {
+  _ = open_aloud(oak_on(79, List.filled(16, Width.green)))
+  expect becomes_true(10s, () => count(:thuds) == 2)
+  expect count(:rattles) >= 2
+}
