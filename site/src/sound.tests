@@ -1,3 +1,4 @@
+import json
 import test_tabs { BrowserTab, becomes_true, css, wait }
 import ./helpers { oak_on, open_with, trunk }
 import ./oak { Oak }
@@ -51,4 +52,26 @@ test "an acorn is heard to rattle, though another has only just landed" {
   _ = open_aloud(oak_on(79, List.filled(16, Width.green)))
   expect becomes_true(10s, () => count(:thuds) == 2)
   expect count(:rattles) >= 2
+}
+
+test "at any pace, every loose day and every drilling is heard, whatever else is sounding" {
+  set_time_limit(120s)
+  var tree = oak_on(each(40, 79), List.filled_by(64, i => Width.all[i % 4]))
+  tab = open_aloud(tree)
+  tab.click(each("1×", "3×", "8×"))
+  for _ in 0..4 {
+    for key in ["left", "enter"] { tab.press_in(trunk, key) }
+
+    wait(1500ms)
+  }
+
+  tab.click("Pause")
+  wait(5s)
+  today = json.decode<Oak>(tab.stored(:local, "oak") else "").day
+  var loose_days = 0
+  while tree.day != today {
+    if tree.pass_day_with_help().any(move => move.from != :basket) { loose_days += 1 }
+  }
+
+  expect (count(:rattles), count(:drums)) == (loose_days, 4)
 }
