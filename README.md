@@ -68,9 +68,10 @@ The claims at the top of app.stet cover every handler and task, including any th
 - That a tab whose oak is saved over puts it in the grove, unless another oak has all its holes. The tab has to be open still, and a day or a press that's saved over isn't brought back.
 - That a damaged oak is left out of the grove, and the others are kept. A grove that can't be read at all gives way to the sunflower, and the page's own oak to the owl. The next save sets the damaged text aside, under grove.replaced, grove.unread or oak.unread.
 - That nothing is drilled by a pinch, by the second half of a double click that closed a dialog or a toast, or by a pointer that a context menu has taken.
+- That the page asks for a rattle on each day that an acorn loosens, and for its other sounds.
 - The pointer, touch, keys, switches, links and layout.
 
-No test listens to the sounds, watches the animations that are done in CSS, or grows more than the twenty saplings that are drawn.
+No test hears the real speaker, watches the animations that are done in CSS, or grows more than the twenty saplings that are drawn.
 
 ## The code
 
@@ -80,7 +81,7 @@ It's all in site/src, with each file's tests and styles beside it.
 |-|-|
 | The rules | oak, day_rules, acorn, ground, calendar, grid |
 | Other plain functions | woodpecker, chains, news, pattern, starters, stage, tiles, limbs |
-| State | world, hand, keys, grove, sharing, sound |
+| State | world, hand, keys, grove, sharing, sound, speaker |
 | The scene | scenery, mosaic, undergrowth, bustle, trunk, acorn_art, bird_art |
 | The page and its controls | app, toolbox, almanac, year_wheel, menu, grove_dialog, help_dialog |
 

@@ -1,15 +1,17 @@
-// The knocks and rattles, which are all made by striking one small synthesized wood block.
+// The knocks and rattles, which are all made by striking the speaker's wood block.
 import storage
 import ./acorn { Width }
 import ./speaker { Speaker }
 
-// At a fast pace, sounds that come closer together than this many seconds are left out.
+type Kind = drum | tap | thud | rattle
+
+// At a fast pace, a sound is left out if it comes within this many seconds of one of its kind.
 const least_gap = 0.05
 
 live saved_choice = storage.slot("sound", true)
 pub live is_on = @saved_choice.value
 
-var last_sound_time = 0.0
+var last_heard = Map<Kind, F64>()
 
 // A smaller acorn rings higher, so a chain of moves plays a falling chord.
 table pitch_of(width: Width) -> F64 {
@@ -29,22 +31,22 @@ pub fn wake() {
 }
 
 pub fn drum(width: Width) {
-  if not take_turn() { return }
+  if not take_turn(:drum) { return }
   for knock in 0..5 {
     strike(pitch_of(width) * 1.5, 0.16, ring: 0.04, delay: F64(knock) * 0.07)
   }
 }
 
 pub fn tap(width: Width) {
-  if take_turn() { strike(pitch_of(width), 0.12, ring: 0.22) }
+  if take_turn(:tap) { strike(pitch_of(width), 0.12, ring: 0.22) }
 }
 
 pub fn thud() {
-  if take_turn() { strike(130, 0.2, ring: 0.1) }
+  if take_turn(:thud) { strike(130, 0.2, ring: 0.1) }
 }
 
 pub fn rattle() {
-  if not take_turn() { return }
+  if not take_turn(:rattle) { return }
   for shake in 0..6 {
     strike(1900.0 + F64(shake % 2) * 400.0, 0.025, ring: 0.02, delay: F64(shake) * 0.04)
   }
@@ -56,10 +58,10 @@ pub fn chime() {
   }
 }
 
-fn take_turn() -> Bool {
+fn take_turn(kind: Kind) -> Bool {
   now = Speaker.time() else return false
-  if now - @last_sound_time < least_gap { return false }
-  @last_sound_time = now
+  if now - (@last_heard.get(kind) else 0.0) < least_gap { return false }
+  @last_heard[kind] = now
   true
 }
 
