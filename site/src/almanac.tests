@@ -90,3 +90,11 @@ test "a bird that's told not to press doesn't do so on the days that are skipped
   expect date(tab) == "15 November, Year 1"
   expect tab.count(css(".set .acorn, .fallen .acorn")) == 0
 }
+
+test "a bird that's told not to press still doesn't after a reload" {
+  tab = open_with(oak_on(70, [:green]))
+  tab.click("The bird presses too")
+  tab.reload()
+  wait(6s)
+  expect tab.count(css(".set .acorn")) == 0
+}
