@@ -1,5 +1,5 @@
 import json
-import test_tabs { BrowserTab, css, open_blank_tab }
+import test_tabs { BrowserTab, css, open_blank_tab, open_tab }
 import ./helpers { oak_on, trunk }
 import ./pattern
 
@@ -96,4 +96,15 @@ test "when two tabs act in the same instant, every picture that either saved is 
   // The tab that heard last has the final word.
   kept = saved_oaks(late_writes[1].0)
   for tree in made { expect has_picture(kept, tree) }
+}
+
+test "whatever is done next, in this tab or a new one, the bird presses only if it was left to" {
+  tab = open_in("only")
+  presses = each(false, true)
+  for _ in 0..if presses { 2 } else { 1 } { tab.click("The bird presses too") }
+
+  act(tab, each(Deed.walk_to_latest, Deed.drill, Deed.reload))
+  latest = if each(false, true) { open_tab("/", browser: "only") } else { tab }
+  act(latest, :skip)
+  expect saved_oaks(latest)[0].is_whole() == presses
 }
