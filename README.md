@@ -13,7 +13,7 @@ It's a page of HTML and SVG, written in Stet. Stet's pages are experimental, and
 You arrive in mid-October, at an owl that's half filled.
 
 - **Drill.** Choose a width, and click or drag on the trunk. With a finger, tap or begin a stroke sideways, since a swipe up or down scrolls.
-- **Press in acorns.** Fresh ones only fit the widest holes. The bird presses in any others that the picture needs. If there are too few wide holes for that, or a hole was drilled late, it uses acorns that have been drying in the basket. Turn off "The bird presses too" to time them all yourself.
+- **Press in acorns.** Fresh ones only fit the widest holes. The bird presses in any others that the picture needs. If there are too few wide holes for that, or a hole was drilled late, it uses acorns that have been drying in the basket. Turn off "The bird presses too" to time them all yourself. It stays off, for every oak and tab, until you turn it on.
 - **Watch.** The picture is right from 15 to 19 November, thins through the winter, and leaves sprouts on 21 March. You can pause, hurry or skip ahead.
 - **Another oak** leads to a sunflower, or to bare bark for a picture of your own. Your oaks are kept in the browser, and the link button copies a picture for a friend.
 
@@ -47,13 +47,13 @@ The claims at the top of app.stet cover every handler and task, including any th
 - The saved oak keeps every hole at its width, until a walk replaces it.
 - A walk only replaces an oak that has holes once that very oak has been saved in the grove.
 - An oak is only taken from the grove once it's been saved as the one on the page, or to take back a copy that the grove couldn't save.
-- Only five small functions can write to storage: the four that those rules are about, and the sound's switch.
+- Only six small functions can write to storage: the four that those rules are about, and the switches for the sound and the bird's pressing.
 
 ### Where the proofs stop
 
 - They don't say that a call ends, or that it never panics. Indexes and sums that the compiler can't prove safe are checked at run time.
 - The page's claims rest on Stet's experimental model of a page. They say what a handler may do, and a page that saved nothing would keep them too.
-- They're about the oaks that are handed to Stet's storage slots, and not the text that's stored. They wouldn't notice an extra write inside one of those five functions, or a walk that took two identical oaks from the grove.
+- They're about the oaks that are handed to Stet's storage slots, and not the text that's stored. They wouldn't notice an extra write inside one of those six functions, or a walk that took two identical oaks from the grove.
 - They're about one tab. A browser has no lock on its storage, so if two tabs save within a few milliseconds, one saves over the other. Holes last only as long as that storage does.
 
 ### Only tested

@@ -38,6 +38,7 @@ claim never uses Storage.set except [
   world.replace_oak,
   grove.keep,
   grove.forget,
+  world.toggle_help,
   sound.toggle,
 ]
 

@@ -27,8 +27,11 @@ pub live tree = @saved.value
 pub live day = @tree.day
 pub var is_playing = starts_by_itself(@tree)
 pub var pace = Pace.gentle
-pub var is_helped = true
 pub var bird = Woodpecker()
+
+// This is saved, since the bird would soon spoil a picture that's being timed by hand.
+live saved_help = storage.slot("help", true)
+pub live is_helped = @saved_help.value
 
 // A day's moves are all made at dawn, so the oak is ahead of what the bird has shown. These are the
 // acorns that can be seen to have arrived, in the trunk and on the ground.
@@ -183,7 +186,7 @@ fn stand_by() {
 
 pub fn toggle_play() { @is_playing = not @is_playing }
 pub fn set_pace(pace: Pace) { @pace = pace }
-pub fn toggle_help() { @is_helped = not @is_helped }
+pub fn toggle_help() { @saved_help.set(not @is_helped) }
 
 pub fn drill(cell: Cell, width: Width) {
   if @tree.holes.has(cell) { return }
