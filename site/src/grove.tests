@@ -202,3 +202,14 @@ test "an open tab doesn't bring back an oak when the page's storage is cleared" 
   tab.store(:local, "oak", none)
   expect choices(tab) == ["291 holes", "224 holes", "A bare oak"]
 }
+
+const warning = ".toasts [data-kind=warning]"
+
+test "someone whose oak can't be read is told, even if they've looked away" {
+  tab = open_with(oak_on(0, []))
+  tab.store(:local, "oak", `{"day":900}`)
+  tab.reload()
+  tab.click("Pause")
+  wait(30s)
+  expect tab.count(css(warning), showing: "Your saved oak couldn't be read") == 1
+}
