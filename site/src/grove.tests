@@ -213,3 +213,14 @@ test "someone whose oak can't be read is told, even if they've looked away" {
   wait(30s)
   expect tab.count(css(warning), showing: "Your saved oak couldn't be read") == 1
 }
+
+test "there's one warning for each save that has lost an oak, and none otherwise" {
+  sound_oak = json.encode(oak_on(76, [:green]))
+  texts = [sound_oak, sound_oak.replace("green", "gold"), sound_oak.replace("}", "")]
+  (on_page, in_grove) = (each(0..3), each(0..3))
+  tab = open_with(oak_on(0, []))
+  tab.store(:local, "grove", `{"oaks":[` + [sound_oak, texts[in_grove]].join(",") + "]}")
+  tab.store(:local, "oak", texts[on_page])
+  if each(false, true) { tab.reload() }
+  expect tab.count(css(warning)) == min(on_page, 1) + min(in_grove, 1)
+}
