@@ -66,7 +66,7 @@ The claims at the top of app.stet cover every handler and task, including any th
 - That an oak comes back from a reload as it was, and that a walk arrives at the oak that was chosen. If storage is full, an oak that can't be kept isn't left, and a walk that's only half saved leaves a spare copy in the grove.
 - That two tabs lose no picture between them, even if one has missed what the other saved. All tabs stand at the same oak, so the later walk wins. A tab that chooses an oak which has since changed is asked to look again.
 - That a tab whose oak is saved over puts it in the grove, unless another oak has all its holes. The tab has to be open still, and a day or a press that's saved over isn't brought back.
-- That a damaged oak is left out of the grove, and the others are kept. A grove that can't be read at all gives way to the sunflower, and the page's own oak to the owl. The next save sets the damaged text aside, under grove.replaced, grove.unread or oak.unread.
+- That a damaged oak is left out of the grove, and the others are kept. A grove that can't be read at all gives way to the sunflower, and the page's own oak to the owl. The person is warned, and the next save sets the damaged text aside, under grove.replaced, grove.unread or oak.unread.
 - That nothing is drilled by a pinch, by the second half of a double click that closed a dialog or a toast, or by a pointer that a context menu has taken.
 - That the page asks for a rattle on each day that an acorn loosens, and for its other sounds.
 - The pointer, touch, keys, switches, links and layout.

@@ -43,6 +43,14 @@ live saved = storage.slot(
 
 pub live others = @saved.value.oaks
 
+task warn_of_damage {
+  restart on @others, @saved.is_unreadable
+
+  if Storage.get(:local, "grove") is some(text) and json.try_decode<Grove>(text) is none {
+    toasts.show("Not every oak in your grove could be read.", kind: :warning, duration: 0s)
+  }
+}
+
 // Each oak is saved in its new place before it leaves the old one, so that full storage can't lose
 // it.
 pub fn walk_to(next: Oak) {

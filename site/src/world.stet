@@ -1,5 +1,6 @@
 // The oak that's on the page, and the clock that drives it.
 import storage
+import widgets/toasts
 import ./acorn { Acorn, Width, freshest }
 import ./calendar { Day, is_harvest, is_ripe }
 import ./chains { in_chains }
@@ -19,6 +20,12 @@ pub table Pace | times: Int {
 
 // The saved oak is the only one. When another tab changes it, this tab stops its clock and watches.
 live saved = storage.slot("oak", starters.first_oak(), on.outside_change: stand_by())
+
+task warn_of_damage {
+  run while @saved.is_unreadable
+
+  toasts.show("Your saved oak couldn't be read, so here's the owl.", kind: :warning, duration: 0s)
+}
 
 // A browser has no lock on its storage, so another tab may save over this before hearing of it.
 var last_saved_here: Oak? = none
