@@ -224,3 +224,12 @@ test "there's one warning for each save that has lost an oak, and none otherwise
   if each(false, true) { tab.reload() }
   expect tab.count(css(warning)) == min(on_page, 1) + min(in_grove, 1)
 }
+
+test "a hole outlasts a crash of the browser" {
+  tab = open_with(oak_on(76, [:green, :brown]))
+  on_disk = tab.stored(:local, "oak")
+  drill_middle(tab)
+  tab.store(:local, "oak", on_disk, is_heard: false)
+  tab.reload()
+  expect choices(tab) == ["2 holes", "3 holes", "224 holes", "A bare oak"]
+}
