@@ -108,3 +108,20 @@ test "whatever is done next, in this tab or a new one, the bird presses only if 
   act(latest, :skip)
   expect saved_oaks(latest)[0].is_whole() == presses
 }
+
+test "a crash that undoes any of the latest saves loses no picture that was drilled" {
+  set_time_limit(120s)
+  tab = open_in("only")
+  on_disk = Map.of(["grove", "oak"], key => (key, tab.stored(:local, key)))
+  for deed in [Deed.drill, each(Deed.walk_to_bare, Deed.walk_to_latest, Deed.skip), :drill] {
+    act(tab, deed)
+  }
+
+  made = saved_oaks(tab)
+  for key, text in on_disk {
+    if each(false, true) { tab.store(:local, key, text, is_heard: false) }
+  }
+
+  tab.reload()
+  for tree in made { expect has_picture(saved_oaks(tab), tree) }
+}
