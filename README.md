@@ -47,13 +47,13 @@ The claims at the top of app.stet cover every handler and task, including any th
 - The saved oak keeps every hole at its width, until a walk replaces it.
 - A walk only replaces an oak that has holes once that very oak has been saved in the grove.
 - An oak is only taken from the grove once it's been saved as the one on the page, or to take back a copy that the grove couldn't save.
-- Only six small functions can write to storage: the four that those rules are about, and the switches for the sound and the bird's pressing.
+- Only seven small functions can write to storage: the four that those rules are about, the spare copy of the holes, and the switches for the sound and the bird's pressing.
 
 ### Where the proofs stop
 
 - They don't say that a call ends, or that it never panics. Indexes and sums that the compiler can't prove safe are checked at run time.
 - The page's claims rest on Stet's experimental model of a page. They say what a handler may do, and a page that saved nothing would keep them too.
-- They're about the oaks that are handed to Stet's storage slots, and not the text that's stored. They wouldn't notice an extra write inside one of those six functions, or a walk that took two identical oaks from the grove.
+- They're about the oaks that are handed to Stet's storage slots, and not the text that's stored. They wouldn't notice an extra write inside one of those seven functions, or a walk that took two identical oaks from the grove.
 - They're about one tab. A browser has no lock on its storage, so if two tabs save within a few milliseconds, one saves over the other. Holes last only as long as that storage does.
 
 ### Only tested
@@ -65,7 +65,7 @@ The claims at the top of app.stet cover every handler and task, including any th
 - That the two starters use only green acorns.
 - That an oak comes back from a reload as it was, and that a walk arrives at the oak that was chosen. If storage is full, an oak that can't be kept isn't left, and a walk that's only half saved leaves a spare copy in the grove.
 - That two tabs lose no picture between them, even if one has missed what the other saved. All tabs stand at the same oak, so the later walk wins. A tab that chooses an oak which has since changed is asked to look again.
-- That a tab whose oak is saved over puts it in the grove, unless another oak has all its holes. The tab has to be open still, and a day or a press that's saved over isn't brought back.
+- That a missing picture is put back in the grove, unless another oak has all its holes. An open tab does so for an oak that another has saved over. After a crash or damage, a spare copy of each oak that's been drilled brings back just its holes.
 - That a damaged oak is left out of the grove, and the others are kept. A grove that can't be read at all gives way to the sunflower, and the page's own oak to the owl. The person is warned, and the next save sets the damaged text aside, under grove.replaced, grove.unread or oak.unread.
 - That nothing is drilled by a pinch, by the second half of a double click that closed a dialog or a toast, or by a pointer that a context menu has taken.
 - That the page asks for a rattle on each day that an acorn loosens, and for its other sounds.
@@ -81,7 +81,7 @@ It's all in site/src, with each file's tests and styles beside it.
 |-|-|
 | The rules | oak, day_rules, acorn, ground, calendar, grid |
 | Other plain functions | woodpecker, chains, news, pattern, starters, stage, tiles, limbs |
-| State | world, hand, keys, grove, sharing, sound, speaker |
+| State | world, hand, keys, grove, backup, sharing, sound, speaker |
 | The scene | scenery, mosaic, undergrowth, bustle, trunk, acorn_art, bird_art |
 | The page and its controls | app, toolbox, almanac, year_wheel, menu, grove_dialog, help_dialog |
 

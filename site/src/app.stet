@@ -2,6 +2,7 @@ import widgets/toasts
 import widgets/tooltips
 import ./acorn_art { AcornTemplate }
 import ./almanac { Almanac }
+import ./backup
 import ./bustle { Bustle }
 import ./calendar { month_of }
 import ./grove
@@ -38,11 +39,15 @@ claim never uses Storage.set except [
   world.replace_oak,
   grove.keep,
   grove.forget,
+  backup.record,
   world.toggle_help,
   sound.toggle,
 ]
 
-task arrive { sharing.follow_link() }
+task arrive {
+  backup.restore()
+  sharing.follow_link()
+}
 
 view Page() {
   <main

@@ -66,13 +66,13 @@ pub fn walk_to(next: Oak) {
   if world.stand_at(next, here) { forget(next) }
 }
 
-// Holes never close, so if no saved oak has all of this one's, another tab has saved over it.
+// Holes never close, so if no saved oak has all of this one's, it's been lost.
 pub fn keep_if_lost(tree: Oak) {
+  here = world.newest_oak()
   @saved.read_again()
-  if world.tree.covers(tree) or @others.any(other => other.covers(tree)) { return }
-  if keep(tree) {
-    toasts.show("Another tab saved at the same moment. Your oak is waiting in the grove.")
-  }
+  if here.covers(tree) or @others.any(other => other.covers(tree)) { return }
+  if not keep(tree) { return forget(tree) }
+  toasts.show("One of your pictures had gone missing. It's back in the grove.", duration: 0s)
 }
 
 // Returns whether it was saved.

@@ -233,3 +233,30 @@ test "a hole outlasts a crash of the browser" {
   tab.reload()
   expect choices(tab) == ["2 holes", "3 holes", "224 holes", "A bare oak"]
 }
+
+test "a picture that a crash took comes back once, though its spare copy is late" {
+  tab = open_with(oak_on(0, []))
+  on_disk = tab.stored(:local, "oak")
+  for _ in 0..3 { drill_middle(tab) }
+
+  spare = tab.stored(:unsent, "pictures")
+  tab.store(:local, "oak", on_disk, is_heard: false)
+  tab.store(:unsent, "pictures", "[]", is_heard: false)
+  tab.reload()
+  tab.store(:unsent, "pictures", spare)
+  expect tab.is_visible("One of your pictures had gone missing. It's back in the grove.")
+  tab.reload()
+  expect choices(tab) == ["0 holes", "3 holes", "224 holes", "A bare oak"]
+}
+
+test "a drilled picture comes back when its oak is damaged, once there's room" {
+  tab = open_with(oak_on(76, [:green, :brown]))
+  drill_middle(tab)
+  tab.store(:local, "oak", `{"day":900}`)
+  tab.set_storage_full(true)
+  tab.reload()
+  expect choices(tab) == ["291 holes", "224 holes", "A bare oak"]
+  tab.set_storage_full(false)
+  tab.reload()
+  expect choices(tab) == ["291 holes", "3 holes", "224 holes", "A bare oak"]
+}

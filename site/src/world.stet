@@ -2,6 +2,7 @@
 import storage
 import widgets/toasts
 import ./acorn { Acorn, Width, freshest }
+import ./backup
 import ./calendar { Day, is_harvest, is_ripe }
 import ./chains { in_chains }
 import ./day_rules
@@ -197,7 +198,9 @@ pub fn toggle_help() { @saved_help.set(not @is_helped) }
 
 pub fn drill(cell: Cell, width: Width) {
   if @tree.holes.has(cell) { return }
-  if tend(it => it.drill(cell, width)) { @bird.add(:drill(cell)) }
+  if not tend(it => it.drill(cell, width)) { return }
+  backup.record(@tree.holes, cell)
+  @bird.add(:drill(cell))
 }
 
 pub fn press(cell: Cell) {
