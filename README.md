@@ -44,7 +44,7 @@ These hold for every picture and every day. The ones in day_rules.stet are claim
 
 The claims at the top of app.stet cover every handler and task, including any that's added later.
 
-- The saved oak keeps every hole at its width, until a walk replaces it.
+- The saved oak keeps every hole at its width, until a walk replaces it. Meanwhile its date never goes back, it never has fewer saplings, and no acorn leaves its hole unless the date moves on.
 - A walk only replaces an oak that has holes once that very oak has been saved in the grove.
 - An oak is only taken from the grove once it's been saved as the one on the page, or to take back a copy that the grove couldn't save.
 - Only seven small functions can write to storage: the four that those rules are about, the spare copy of the holes, and the switches for the sound and the bird's pressing.

@@ -5,6 +5,7 @@ import ./almanac { Almanac }
 import ./backup
 import ./bustle { Bustle }
 import ./calendar { month_of }
+import ./day_rules
 import ./grove
 import ./hand
 import ./keys
@@ -23,6 +24,9 @@ with Speaker = BrowserSpeaker {}
 
 // Holes never close. Any handler may tend the saved oak, but not so as to close or resize one.
 claim before world.update(was, now) { now.has_holes_of(was) }
+
+// Nor may it turn back time, uproot a sapling, or dislodge an acorn without passing a day.
+claim before world.update(was, now) { day_rules.only_goes_forward(was, now) }
 
 // An oak that has holes is only replaced once it's been saved in the grove.
 claim before world.replace_oak(left, _) { left.holes.is_empty() or grove.keep(left) returned true }

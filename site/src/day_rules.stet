@@ -17,6 +17,14 @@ pub spec fn all_hold(before: Oak, after: Oak, moves: [Move]) -> Bool {
     and reports_its_moves(before, after, moves)
 }
 
+// This one holds over any number of days, or none.
+pub spec fn only_goes_forward(before: Oak, after: Oak) -> Bool {
+  days = (after.year - before.year) * 365 + after.day - before.day
+  days >= 0
+    and after.ground.saplings.size >= before.ground.saplings.size
+    and (days > 0 or every cell, acorn in before.acorns { after.acorns.get(cell) == acorn })
+}
+
 // The date moves on by one day. No acorn outlasts the year, where it would be young again.
 pub spec fn is_a_day_later(before: Oak, after: Oak) -> Bool {
   if before.day < 364 {

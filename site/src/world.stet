@@ -131,11 +131,19 @@ fn pass_day(edit tree: Oak, is_helped: Bool) -> List<Move> {
 // Every day on the way still happens, unseen.
 pub fn skip_to(day: Day) {
   helps = @is_helped
-  tend(it => {
-    while it.day != day { _ = pass_day(edit it, helps) }
-  })
-
+  tend(it => pass_days_until(edit it, day, helps))
   catch_up()
+}
+
+fn pass_days_until(edit tree: Oak, day: Day, is_helped: Bool) {
+  claim tree.day == day and identical(tree.holes, old tree.holes)
+  claim day_rules.only_goes_forward(old tree, tree)
+
+  while tree.day != day {
+    invariant day_rules.only_goes_forward(old tree, tree)
+
+    _ = pass_day(edit tree, is_helped)
+  }
 }
 
 pub fn newest_oak() -> Oak {
