@@ -35,7 +35,7 @@ These hold for every picture and every day. The ones in day_rules.stet are claim
 | The date moves on by one day. No acorn is left from the old year when the new one begins. | `day_rules.is_a_day_later` |
 | An acorn stays put exactly as long as it fits. Nothing loosens from one ripe day to the next. | `stays_while_it_fits`, `holds_while_ripe` |
 | No acorn is lost or swapped for one of another age, until it sprouts or rots. The only new ones come from the basket. | `keeps_every_acorn` |
-| A loose acorn goes to a tighter hole or drops, and each move that's reported really happened. | `reports_its_moves` |
+| A loose acorn goes to a tighter hole or drops below its own, and each move that's reported really happened. | `reports_its_moves` |
 | It only drops if every hole that it would fit is taken, and not by an acorn that the bird took from the basket that day. It then lies where it fell. | `drops_only_for_want_of_room`, `leaves_the_fallen_lying` |
 | On one day of the year, one to four fallen acorns become saplings where they lay, or none if none fell. No sapling is ever lost. | `sprouts_in_spring` |
 | Putting a day's moves in chains leaves none out, and adds none. | `in_chains` |

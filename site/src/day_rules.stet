@@ -122,12 +122,12 @@ pub spec fn is_tighter(cell: Cell, than: Cell, tree: Oak) -> Bool {
     and width.girth < wider.girth
 }
 
-// That very acorn is where the move ends.
+// That very acorn is where the move ends. If it has dropped, that's below the hole that it left.
 pub spec fn has_arrived(move: Move, tree: Oak) -> Bool {
   match move.to {
     :hole(cell) => tree.acorns.get(cell) == move.acorn
     :ground(spot) => any fallen in tree.ground.fallen {
-      fallen.acorn == move.acorn and fallen.spot == spot
+      fallen.acorn == move.acorn and fallen.spot == spot and move.from == :hole(spot.below)
     }
     :basket => false
   }
