@@ -59,7 +59,8 @@ The claims at the top of app.stet cover every handler and task, including any th
 ### Only tested
 
 - That the ripe days are 15 to 19 November, that acorns sprout on 21 March, and that the page goes through every date.
-- That the page draws what the oak holds, with the right counts, dates and news. A day's moves are settled at its start, and the bird then acts them out in chains.
+- That the page draws what the oak holds, with the right counts, dates and news. A day's moves are settled at its start, and the bird then acts them out in chains. Only the twenty youngest saplings are drawn.
+- That no move is reported twice, and that in a chain a hole is emptied before it's filled.
 - That a loose acorn takes the nearest hole, unless another has just been freed.
 - That a picture that's drilled in one day and filled by the bird is whole on no days but the ripe ones. It can be whole for longer, or earlier, if you add to it while acorns are in it, if you press by hand, or if it has no two holes alike.
 - That the two starters use only green acorns.
@@ -71,7 +72,7 @@ The claims at the top of app.stet cover every handler and task, including any th
 - That the page asks for a rattle on each day that an acorn loosens, and for its other sounds.
 - The pointer, touch, keys, switches, links and layout.
 
-No test hears the real speaker, watches the animations that are done in CSS, or grows more than the twenty saplings that are drawn.
+No test hears the real speaker, kills a real browser, or watches the animations that are done in CSS.
 
 ## The code
 

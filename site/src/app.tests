@@ -109,3 +109,13 @@ test "clicking about at random breaks nothing" {
   set_time_limit(180s)
   open_with(oak_on(30, [:green, :green, :gold, :russet, :brown])).run_random_steps(40)
 }
+
+test "only the twenty youngest saplings are drawn" {
+  set_time_limit(120s)
+  tree = oak_on(5 * 365 + 201, List.filled(24, Width.green))
+  tab = open_with(tree)
+  expect tree.ground.saplings.size == 24 and tab.count(css(".sapling")) == 20
+
+  // Four are new, with three leaves each. Four have five, and the rest have seven.
+  expect tab.count(css(".leaf")) == 4 * 3 + 4 * 5 + 12 * 7
+}

@@ -1,4 +1,5 @@
-import ./acorn { Acorn }
+import ./acorn { Acorn, PickingDay }
+import ./oak { Oak, Picture }
 import ./starters
 
 fn carry(picked: Int, from: Int, to: Int) -> Move {
@@ -12,8 +13,22 @@ test "each chain is finished before the next begins" {
 }
 
 test "all season, no acorn is taken to a hole before the last one has left it" {
-  var tree = starters.first_oak()
-  while not tree.acorns.is_empty() {
+  expect_holes_are_free(starters.first_oak(), [])
+}
+
+test "nor is one in any other picture, whenever acorns are pressed by hand" (
+  picture: Picture,
+  pressing_days: List<PickingDay>,
+) {
+  expect_holes_are_free(Oak(picture), pressing_days)
+}
+
+fn expect_holes_are_free(take tree: Oak, pressing_days: [PickingDay]) {
+  while tree.day < 200 {
+    if pressing_days.any(day => day == tree.day) {
+      for cell in tree.holes.keys() { _ = tree.press(cell) }
+    }
+
     var seen = copy tree.acorns
     for move in in_chains(tree.pass_day_with_help()) {
       if move.from is :hole(cell) { expect seen.swap_remove(cell) == move.acorn }
