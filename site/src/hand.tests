@@ -205,3 +205,15 @@ test "a stroke ends when the browser takes the pointer away, as it does for a co
   tab.point_at(trunk, 300, 190)
   expect holes_made(tab) == 1
 }
+
+test "a finger that lifts behind a dialog doesn't block the next tap" {
+  tab = open_with(oak_on(100, []))
+  tab.finger_down(trunk, 120, 100)
+  tab.press_in("Help", "enter")
+  tab.finger_up()
+  tab.click("Back to the oak")
+  wait(1s)
+  tab.finger_down(trunk, 120, 190)
+  tab.finger_up()
+  expect holes_made(tab) == 1
+}
