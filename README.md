@@ -8,6 +8,14 @@ It's a page of HTML and SVG, written in Stet. Stet's pages are experimental, and
     stet prove
     stet test           # some of the tests need Chromium
 
+## Open questions for the owner
+
+1. **May a picture be right for more than "a few days"?** One that's drilled over several weeks can be whole for up to about twelve. One with no two holes alike is whole for twenty, and one that you press by hand can be whole in September. To prevent that, the bird would have to hold back a last acorn, and refuse yours.
+2. **Should the bird press acorns, and may they be dry already?** The spec has you press them, and has them arrive green. The bird's help is what lets any picture ripen. With green acorns alone, a picture needs enough wide holes to feed its narrow ones.
+3. **Should there be a way to give up an oak?** There's none, and each new link adds one. At about 230 oaks the size of the owl, storage can be full, and no more walks can be made.
+4. **Should every sapling be drawn?** From the sixth spring, the oldest vanish from the scene, so as not to hide the picture.
+5. **Should a pen wait, as a finger does?** It drills as soon as it touches, like a mouse, so scrolling with one would leave a hole. If it waited, a pen's stroke would have to begin sideways.
+
 ## Using it
 
 You arrive in mid-October, at an owl that's half filled.
