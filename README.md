@@ -8,19 +8,12 @@ It's a page of HTML and SVG, written in Stet. Stet's pages are experimental, and
     stet prove
     stet test           # some of the tests need Chromium
 
-## Open questions for the owner
-
-1. **May a picture be right for more than "a few days"?** One that's drilled over several weeks can be whole for up to about twelve. One with no two holes alike is whole for twenty, and one that you press by hand can be whole in September. To prevent that, the bird would have to hold back a last acorn, and refuse yours.
-2. **Should the bird press acorns, and may they be dry already?** The spec has you press them, and has them arrive green. The bird's help is what lets any picture ripen. With green acorns alone, a picture needs enough wide holes to feed its narrow ones.
-3. **Should there be a way to give up an oak?** There's none, and each new link adds one. At about 230 oaks the size of the owl, storage can be full, and no more walks can be made.
-4. **Should every sapling be drawn?** From the sixth spring, the oldest vanish from the scene, so as not to hide the picture.
-5. **Should a pen wait, as a finger does?** It drills as soon as it touches, like a mouse, so scrolling with one would leave a hole. If it waited, a pen's stroke would have to begin sideways.
-
 ## Using it
 
 You arrive in mid-October, at an owl that's half filled.
 
 - **Drill.** Choose a width, and click or drag on the trunk. With a finger, tap or begin a stroke sideways, since a swipe up or down scrolls.
+- **Sketch.** Turn on "Chalk first" to draw in marks that can be rubbed out and undone. "See it ripe" and the forecast show how they'd turn out, and "Drill the sketch" makes them holes.
 - **Press in acorns.** Fresh ones only fit the widest holes. The bird presses in any others that the picture needs. If there are too few wide holes for that, or a hole was drilled late, it uses acorns that have been drying in the basket. Turn off "The bird presses too" to time them all yourself. It stays off, for every oak and tab, until you turn it on.
 - **Watch.** The picture is right from 15 to 19 November, thins through the winter, and leaves sprouts on 21 March. You can pause, hurry or skip ahead.
 - **Another oak** leads to a sunflower, or to bare bark for a picture of your own. Your oaks are kept in the browser, and the link button copies a picture for a friend.
@@ -28,6 +21,24 @@ You arrive in mid-October, at an owl that's half filled.
 The ⓘ button lists the keys.
 
 ## The rules
+
+### Chalk
+
+These must always hold:
+
+- Chalk is harmless. Chalking, rubbing out, wiping, Undo, Redo, the preview and the forecast never change a hole, an acorn, the ground or the date.
+- No tile has both a mark and a hole. Drilling the sketch adds exactly the holes that were agreed to, and disturbs no old hole or acorn.
+- The forecast's three counts are exactly what next year's harvest would bring to the holes and marks together, from 1 September through 15 November, with the bird pressing.
+
+And this is how it behaves:
+
+- "Chalk first" is off for a newcomer, and is then remembered for every oak and tab. It only decides what the four widths do, in the preview too. The marks show, and the other tools for them work, either way.
+- A mark replaces another, a hole takes none, and drilling a marked tile by hand removes its mark.
+- A drag, a press of Enter or a wipe is one step for Undo, unless it changed nothing. The last thousand are kept. A new step empties Redo. Any drilling, a walk, a reload or another tab's change to the sketch empties both.
+- The forecast shows while either switch is on. If acorns would drop or go in dry, it names the fewest extra holes that give each width as many as the next tighter one, whether or not the trunk has room for them.
+- "Drill the sketch" asks first. If the sketch has changed by the time of the yes, or the page is at another oak, even one that looks the same, nothing is drilled.
+- A tab's calendar waits while its preview or one of its dialogs is up. Another tab that's playing goes on. Skipping ahead, drilling the sketch or a reload ends the preview, and a walk doesn't.
+- A sketch is saved with its oak, and an oak with only chalk is kept in the grove. A link carries holes only. Damaged chalk never costs an oak its holes.
 
 ### Proved of an oak
 
