@@ -8,6 +8,9 @@ import ./ground { Ground, Spot }
 
 pub type Picture = Map<Cell, Width>
 
+// The chalk on an oak. Two oaks can look just alike, so each gets an id when it's first chalked.
+pub data Sketch { id: Text = "", marks: Picture = Map() }
+
 pub type Place = basket | hole(Cell) | ground(Spot)
 pub data Move { acorn: Acorn, from: Place, to: Place }
 
@@ -21,7 +24,10 @@ pub type Oak {
   pub readonly holes: Picture = Map(),
   pub readonly acorns: Map<Cell, Acorn> = Map(),
   pub readonly ground: Ground = Ground(),
+  pub readonly sketch: Sketch = Sketch {},
 }
+  // No tile has both a mark and a hole.
+  claim every cell, _ in @sketch.marks { not @holes.has(cell) }
   // Every acorn in the tree is in a hole that it fits.
   claim every cell, acorn in @acorns { @holes.get(cell) is some(width) and acorn.fits(width, @day) }
   // No method closes a hole or changes its width, even one that's added later.
@@ -54,6 +60,43 @@ pub fn Oak.acorns_of(self, color: Width) -> Size {
   @acorns.count((_, acorn) => acorn.color(@day) == color)
 }
 
+// Whether this has the very holes, acorns, ground and date of `other`.
+pub spec fn Oak.differs_only_in_chalk(self, other: Oak) -> Bool {
+  (@year, @day) == (other.year, other.day)
+    and identical(@holes, other.holes)
+    and identical(@acorns, other.acorns)
+    and identical(@ground, other.ground)
+}
+
+// The marks that there would be with `mark` on each of these tiles. None rubs them out.
+pub fn Oak.marks_with(self, cells: [Cell], mark: Width?) -> Picture {
+  claim every cell: Cell {
+    is_reached = cells.has(cell) and not @holes.has(cell)
+    result.get(cell) == if is_reached { mark } else { @sketch.marks.get(cell) }
+  }
+
+  var marks = copy @sketch.marks
+  for cell in cells {
+    if @holes.has(cell) { continue }
+    if mark is some(width) { marks[cell] = width } else { _ = marks.swap_remove(cell) }
+  }
+
+  marks
+}
+
+// Replaces all the marks. A hole takes no chalk.
+pub fn Oak.redraw(edit self, take marks: Picture, first_id: Str) {
+  claim @differs_only_in_chalk(old self)
+  claim @sketch.id == if old @sketch.id.is_empty() { first_id } else { old @sketch.id }
+  claim every cell: Cell {
+    @sketch.marks.get(cell) == if @holes.has(cell) { none } else { (old marks).get(cell) }
+  }
+
+  marks.retain((cell, _) => not @holes.has(cell))
+  @sketch.marks = marks
+  if @sketch.id.is_empty() { @sketch.id = first_id }
+}
+
 // Returns false if there's a hole there already.
 pub fn Oak.drill(edit self, cell: Cell, width: Width) -> Bool {
   claim result == not old @holes.has(cell)
@@ -62,9 +105,15 @@ pub fn Oak.drill(edit self, cell: Cell, width: Width) -> Bool {
     other == cell or @holes.get(other) == (old @holes).get(other)
   }
 
-  claim identical(self, Oak { ..old self, holes: @holes })
+  claim every other: Cell {
+    other == cell or @sketch.marks.get(other) == (old @sketch.marks).get(other)
+  }
+
+  claim @sketch.id == old @sketch.id
+  claim identical(self, Oak { ..old self, holes: @holes, sketch: @sketch })
 
   if @holes.has(cell) { return false }
+  _ = @sketch.marks.swap_remove(cell)
   @holes[cell] = width
   true
 }

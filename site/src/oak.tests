@@ -150,3 +150,31 @@ test "whenever it's drilled, a picture with two holes alike is whole on just the
 
   expect whole_days(oak) == [75, 76, 77, 78, 79].filter(day => day > drilled_on)
 }
+
+test "a mark replaces another, a hole takes none, and a drill removes the one on its tile" {
+  var oak = oak_with([:brown])
+  oak.redraw(oak.marks_with([0, 1, 2, 3, 4], :green), "first")
+  oak.redraw(oak.marks_with([2], :gold), "second")
+  oak.redraw(oak.marks_with([0, 3], none), "third")
+  expect oak.drill(4, :russet)
+  expect oak.sketch.marks.map((cell, width) => (cell, width)) == [(1, :green), (2, :gold)]
+  expect oak.holes.values() == [:brown, :russet] and oak.sketch.id == "first"
+}
+
+test "a sketch outlasts a year and a save" {
+  var oak = oak_with([:green])
+  oak.redraw(oak.marks_with([1, 2], :gold), "id")
+  sketch = copy oak.sketch
+  for _ in 0..400 { _ = oak.pass_day_with_help() }
+
+  expect oak.sketch == sketch and json.try_decode<Oak>(json.encode(oak)) == oak
+}
+
+test "an oak that was saved before there was chalk still opens" {
+  oak = json.decode<Oak>(
+    `{"year":2,"day":3,"holes":[[7,"green"]],"acorns":[[7,{"picked":1}]],`
+      + `"ground":{"fallen":[],"saplings":[]}}`
+  )
+
+  expect oak.holes.keys() == [7] and oak.is_whole() and oak.sketch.marks.is_empty()
+}
