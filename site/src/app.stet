@@ -13,6 +13,7 @@ import ./menu { Menu }
 import ./mosaic { Mosaic }
 import ./scenery { Scenery }
 import ./sharing
+import ./sketching
 import ./sound
 import ./speaker { BrowserSpeaker, Speaker }
 import ./toolbox { Toolbox }
@@ -45,6 +46,7 @@ claim never uses Storage.set except [
   grove.forget,
   backup.record,
   world.toggle_help,
+  sketching.toggle_chalk,
   sound.toggle,
 ]
 

@@ -3,10 +3,11 @@
 import ./acorn { Width }
 import ./grid { Cell, Direction }
 import ./oak { Refusal }
+import ./sketching
 import ./stage { Point, cell_under }
 import ./world
 
-pub type Tool = drill(Width) | press
+pub type Tool = drill(Width) | press | rub_out
 
 // A finger has to move this far sideways, or lift, before it counts. Until then it may be the start
 // of a scroll or a pinch, and a hole that's drilled by accident is there for good.
@@ -98,25 +99,24 @@ fn extend_stroke(to: Point) {
   last = copy @stroke else return
   if not last.has_begun and cell_under(last.at) is some(cell) { begin_work_at(cell) }
   steps = (last.at.distance_to(to) / stroke_step).ceil().to_int_clamped(0, 500)
-  for step in 1..=steps {
-    if cell_under(last.at.toward(to, F64(step) / F64(steps))) is some(cell) { work_at(cell) }
-  }
-
+  way = List.filled_by(steps, step => last.at.toward(to, F64(step + 1) / F64(steps)))
+  work_at(way.filter_map(cell_under))
   @stroke = Stroke { ..last, at: to, has_begun: true }
 }
 
 // Only a stroke's first cell gets an explanation, since a sweep is bound to cross other holes.
 fn begin_work_at(cell: Cell) {
   if @tool == :press { explain(world.tree.refusal_to_press(cell)) }
-  work_at(cell)
+  work_at([cell])
 }
 
-fn work_at(aimed: Cell) {
-  for cell in with_mirror_image(aimed) {
-    match @tool {
-      :drill(width) => world.drill(cell, width)
-      :press => world.press(cell)
-    }
+fn work_at(aimed: [Cell]) {
+  cells = aimed.flat_map(cell => with_mirror_image(cell))
+  match @tool {
+    :drill(width) if sketching.chalks_first => sketching.draw(cells, width)
+    :drill(width) => for cell in cells { world.drill(cell, width) }
+    :press => for cell in cells { world.press(cell) }
+    :rub_out => sketching.draw(cells, none)
   }
 }
 

@@ -38,3 +38,32 @@ pub fn click_at(tab: BrowserTab, x: F64, y: F64) {
   tab.pointer_down()
   tab.pointer_up()
 }
+
+// Drags along the top row.
+pub fn drag(tab: BrowserTab, from_x: F64, to_x: F64) {
+  tab.point_at(trunk, from_x, 190)
+  tab.pointer_down()
+  tab.point_at(trunk, to_x, 190)
+  tab.pointer_up()
+}
+
+// Uses the tool on that many tiles by the keys, from the middle of the trunk or the last tile.
+pub fn work_leftward(tab: BrowserTab, tiles: Int) {
+  for _ in 0..tiles {
+    for key in ["left", "enter"] { tab.press_in(trunk, key) }
+  }
+}
+
+pub fn open_chalking(tree: Oak) -> BrowserTab {
+  tab = open_with(tree)
+  tab.click("Chalk first")
+  tab
+}
+
+pub fn marks(tab: BrowserTab) -> List<Int> { by_color(tab, ".scene .mark") }
+
+pub fn has_mark(tab: BrowserTab, color: Str, x: Int, y: Int) -> Bool {
+  tab.count(css(".scene .mark.{color}[d^='M{x} {y}m']")) == 1
+}
+
+pub fn saved_oak(tab: BrowserTab) -> Oak { json.decode<Oak>(tab.stored(:local, "oak") else "") }

@@ -1,9 +1,10 @@
 // The keyboard's shortcuts.
 import widgets/shortcuts { Command }
 import ./hand { Tool }
+import ./sketching
 import ./world
 
-pub type Shortcut = choose(Tool) | mirror | play
+pub type Shortcut = choose(Tool) | chalk | mirror | play
 
 pub const commands: List<Command<Shortcut>> = [
   Command { id: :choose(:drill(:green)), label: "Drill for green", keys: "1" },
@@ -11,6 +12,8 @@ pub const commands: List<Command<Shortcut>> = [
   Command { id: :choose(:drill(:russet)), label: "Drill for russet", keys: "3" },
   Command { id: :choose(:drill(:brown)), label: "Drill for brown", keys: "4" },
   Command { id: :choose(:press), label: "Press in acorns", keys: "5" },
+  Command { id: :choose(:rub_out), label: "Rub out", keys: "6" },
+  Command { id: :chalk, label: "Chalk first", keys: "c" },
   Command { id: :mirror, label: "Mirror left and right", keys: "m" },
   Command { id: :play, label: "Play or pause", keys: "p" },
 ]
@@ -21,6 +24,7 @@ pub fn press(event: KeyEvent) {
   shortcut = @listener.press(event, commands) else return
   match shortcut {
     :choose(tool) => hand.choose(tool)
+    :chalk => sketching.toggle_chalk()
     :mirror => hand.toggle_mirror()
     :play => world.toggle_play()
   }

@@ -84,6 +84,16 @@ pub fn Oak.marks_with(self, cells: [Cell], mark: Width?) -> Picture {
   marks
 }
 
+pub type Mismatch = another_oak | changed_sketch
+
+// Why this isn't the sketch that was seen, if it isn't. Days may have passed since, and other tiles
+// may have been drilled.
+pub fn Oak.mismatch_with(self, seen: Oak) -> Mismatch? {
+  if @sketch.id != seen.sketch.id or not @covers(seen) { return :another_oak }
+  if @sketch.marks != seen.sketch.marks { return :changed_sketch }
+  none
+}
+
 // Replaces all the marks. A hole takes no chalk.
 pub fn Oak.redraw(edit self, take marks: Picture, first_id: Str) {
   claim @differs_only_in_chalk(old self)

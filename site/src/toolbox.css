@@ -1,3 +1,4 @@
+header { display: flex; align-items: center; justify-content: space-between }
 h2 { margin: 0; font-size: 1.05rem }
 
 .bits { display: grid; gap: 0.25rem }
@@ -20,7 +21,10 @@ h2 { margin: 0; font-size: 1.05rem }
 .tool small { display: block; color: var(--soft-ink) }
 .tool b { font-weight: 600 }
 
-.sample { display: grid; flex: none; place-items: center; width: 2.1rem; height: 2.1rem; font-size: 1.2rem }
+.others { display: flex; gap: 0.25rem }
+.others .tool { flex: auto; justify-content: center; gap: 0.3rem; min-height: 2.75rem; padding-inline: 0.2rem; white-space: nowrap }
+
+.sample { flex: none; width: 2.1rem; height: 2.1rem }
 .tally { margin-left: auto; font-variant-numeric: tabular-nums; white-space: nowrap }
 
 /* The height is fixed, so that a new message doesn't move the controls. */

@@ -4,6 +4,7 @@ import ./acorn { Width }
 import ./acorn_art { Nut }
 import ./hand { Tool }
 import ./oak { Refusal }
+import ./sketching
 import ./stage { Point }
 import ./world
 
@@ -21,23 +22,52 @@ table explanation(refusal: Refusal) -> Str {
   :too_tight     => "A fresh acorn is too fat for that hole. Try a green-rimmed one."
 }
 
-table advice(tool: Tool) -> Str {
-  :drill(_) => "Click or drag on the trunk. Choose well: holes never close."
-  :press    => "Click or sweep over the empty, green-rimmed holes."
+table advice(tool: Tool, chalks_first: Bool) -> Str {
+  :drill(_) | false => "Click or drag on the trunk. Choose well: holes never close."
+  :drill(_) | true  => "Click or drag on the trunk. Nothing is drilled until you say so."
+  :press    | _     => "Click or sweep over the empty, green-rimmed holes."
+  :rub_out  | _     => "Click or drag over chalk marks. Holes can't be rubbed out."
 }
 
 pub view Toolbox() {
   <section class="panel toolbox" aria-label="Tools">
-    <h2>"Drill a hole"</h2>
+    <header>
+      <h2>
+        if sketching.chalks_first { "Chalk a mark" } else { "Drill a hole" }
+      </h2>
+      <label>
+        <input
+          type="checkbox"
+          role="switch"
+          checked={sketching.chalks_first}
+          on.change={sketching.toggle_chalk()}
+        />
+        "Chalk first"
+      </label>
+    </header>
     <div class="bits">
       for width in Width.all { <Bit width={width}/> }
     </div>
-    <button class="plain tool" aria-pressed={hand.tool == :press} on.click={hand.choose(:press)}>
-      <span class="sample"><Icon name={icons.pointer}/></span>
-      <b>"Press in acorns"</b>
-    </button>
+    <div class="others">
+      <button class="plain tool" aria-pressed={hand.tool == :press} on.click={hand.choose(:press)}>
+        <Icon name={icons.pointer}/><b>"Press in acorns"</b>
+      </button>
+      <button
+        class="plain tool"
+        aria-pressed={hand.tool == :rub_out}
+        on.click={hand.choose(:rub_out)}
+      >
+        <Icon name={icons.eraser}/><b>"Rub out"</b>
+      </button>
+    </div>
     <p class="advice" class.refused={hand.refusal is not none} role="status">
-      {if hand.refusal is some(refusal) { explanation(refusal) } else { advice(hand.tool) }}
+      {
+        if hand.refusal is some(refusal) {
+          explanation(refusal)
+        } else {
+          advice(hand.tool, sketching.chalks_first)
+        }
+      }
     </p>
     <label>
       <input

@@ -36,10 +36,10 @@ pub view Trunk() {
   <p id="trunk-keys" class="sr-only">"Aim with the arrow keys, and use the tool with Enter."</p>
 }
 
-// A dot wherever a hole could go.
+// A dot on each tile that has neither a hole nor a mark.
 view Guides() {
-  bare =
-    List.filled_by(grid.cell_count, cell => cell).filter(cell => not world.tree.holes.has(cell))
+  cells = List.filled_by(grid.cell_count, cell => cell)
+  bare = cells.filter(cell => not world.tree.holes.has(cell) and not world.marks.has(cell))
   dots = bare.map(cell => "M{center_of(cell).svg()}h0")
 
   <path class="guides" d={dots.join("")}/>

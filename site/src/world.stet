@@ -1,4 +1,5 @@
 // The oak that's on the page, and the clock that drives it.
+import page
 import storage
 import widgets/toasts
 import ./acorn { Acorn, Width, freshest }
@@ -8,7 +9,7 @@ import ./chains { in_chains }
 import ./day_rules
 import ./grid { Cell }
 import ./grove
-import ./oak { Move, Oak }
+import ./oak { Move, Oak, Picture }
 import ./sound
 import ./starters
 import ./woodpecker { Event, Woodpecker, chore_for }
@@ -33,6 +34,7 @@ var last_saved_here: Oak? = none
 
 pub live tree = @saved.value
 pub live day = @tree.day
+pub live marks = @tree.sketch.marks
 pub var is_playing = starts_by_itself(@tree)
 pub var pace = Pace.gentle
 pub var bird = Woodpecker()
@@ -203,6 +205,13 @@ fn stand_by() {
 pub fn toggle_play() { @is_playing = not @is_playing }
 pub fn set_pace(pace: Pace) { @pace = pace }
 pub fn toggle_help() { @saved_help.set(not @is_helped) }
+
+// The marks are only for the sketch that's on the page, and not one that another tab has just
+// saved.
+pub fn redraw(marks: Picture) {
+  (seen, first_id) = (@tree, page.uuid())
+  tend(it => if it.mismatch_with(seen) is none { it.redraw(marks, first_id) })
+}
 
 pub fn drill(cell: Cell, width: Width) {
   if @tree.holes.has(cell) { return }
