@@ -29,8 +29,8 @@ claim before world.update(was, now) { now.has_holes_of(was) }
 // Nor may it turn back time, uproot a sapling, or dislodge an acorn without passing a day.
 claim before world.update(was, now) { day_rules.only_goes_forward(was, now) }
 
-// An oak that has holes is only replaced once it's been saved in the grove.
-claim before world.replace_oak(left, _) { left.holes.is_empty() or grove.keep(left) returned true }
+// An oak that has holes or marks is only replaced once it's been saved in the grove.
+claim before world.replace_oak(left, _) { (left.holes.is_empty() and left.sketch.marks.is_empty()) or grove.keep(left) returned true }
 
 // An oak only leaves the grove once it's been saved as the one on the page, or if it's the copy
 // that the grove couldn't save.

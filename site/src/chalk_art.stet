@@ -1,6 +1,7 @@
-// How a chalk mark looks.
+// How chalk marks look.
 import ./acorn { Width }
-import ./stage { Point }
+import ./oak { Picture }
+import ./stage { center_of }
 
 // A wider hole gets a longer scribble, so that marks can be told apart without their colors.
 table zigzag(width: Width) -> Str {
@@ -10,10 +11,11 @@ table zigzag(width: Width) -> Str {
   :brown  => "m-6 6l12-12"
 }
 
-pub fn scribble(at: Point, width: Width) -> Text { "M{at.svg()}{zigzag(width)}" }
-
-// The pale dust around it sets even brown off from the bark.
-pub view Mark(at: Point, width: Width) {
-  <path class="dust" d={scribble(at, width)}/>
-  <path class="mark {width.name}" d={scribble(at, width)}/>
+// The pale dust around a mark sets even brown off from the bark.
+pub view Marks(marks: Picture) {
+  for cell, width in marks {
+    scribble = "M{center_of(cell).svg()}{zigzag(width)}"
+    <path class="dust" d={scribble}/>
+    <path class="mark {width.name}" d={scribble}/>
+  }
 }

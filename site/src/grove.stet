@@ -62,15 +62,15 @@ pub fn walk_to(next: Oak) {
     return toasts.show("That oak has changed in another tab. Have another look at the grove.")
   }
 
-  if not here.holes.is_empty() and not keep(here) { return forget(here) }
+  if not here.is_blank() and not keep(here) { return forget(here) }
   if world.stand_at(next, here) { forget(next) }
 }
 
-// Holes never close, so if no saved oak has all of this one's, it's been lost.
+// If no saved oak stands in for this one, it's been lost.
 pub fn keep_if_lost(tree: Oak) {
   here = world.newest_oak()
   @saved.read_again()
-  if here.covers(tree) or @others.any(other => other.covers(tree)) { return }
+  if here.stands_in_for(tree) or @others.any(other => other.stands_in_for(tree)) { return }
   if not keep(tree) { return forget(tree) }
   toasts.show("One of your pictures had gone missing. It's back in the grove.", duration: 0s)
 }

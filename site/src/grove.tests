@@ -1,6 +1,9 @@
 import json
 import test_tabs { BrowserTab, css, open_tab, wait }
-import ./helpers { by_color, click_at, oak_on, open_with, trunk }
+import ./helpers {
+  by_color, click_at, marks, oak_on, open_chalking, open_with, saved_oak, sketched, trunk,
+  work_leftward,
+}
 
 with test_tabs
 
@@ -259,4 +262,43 @@ test "a drilled picture comes back when its oak is damaged, once there's room" {
   tab.set_storage_full(false)
   tab.reload()
   expect choices(tab) == ["291 holes", "3 holes", "224 holes", "A bare oak"]
+}
+
+test "an oak with only chalk is kept, and its card shows and counts its marks" {
+  tab = open_chalking(oak_on(0, []))
+  work_leftward(tab, 3)
+  left = saved_oak(tab)
+  walk(tab, "224 holes")
+  expect marks(tab) == [0, 0, 0, 0]
+  tab.reload()
+  tab.click("Another oak")
+  expect tab.texts(css(".choice b, .mark-count"))
+    == ["224 holes", "0 marks", "0 holes", "3 marks", "A bare oak"]
+  expect by_color(tab, ".choice:nth-child(2) .mark") == [3, 0, 0, 0]
+  tab.click(css(".choice b", text: "0 holes"))
+  expect marks(tab) == [3, 0, 0, 0] and saved_oak(tab) == left
+}
+
+test "a sketch that can't be saved in the grove isn't left" {
+  tab = open_with(sketched(Oak(), [0, 1]))
+  tab.set_storage_full(true)
+  walk(tab, "A bare oak")
+  expect marks(tab) == [0, 2, 0, 0]
+}
+
+test "a sketch isn't lost if another tab's clock saves over the walk to it" {
+  tab = open_with_grove(json.encode(Grove { oaks: [sketched(Oak(), [0, 1])] }))
+  walk(tab, "0 holes")
+  tab.store(:local, "oak", json.encode(oak_on(77, [:green, :brown])))
+  walk(tab, "0 holes")
+  expect marks(tab) == [0, 2, 0, 0]
+}
+
+test "marks that another tab rubs out aren't taken for lost" {
+  first = open_chalking(oak_on(0, []))
+  second = open_tab("/")
+  work_leftward(first, 2)
+  second.click("Rub out")
+  work_leftward(second, 2)
+  expect marks(first) == [0, 0, 0, 0] and choices(first) == ["0 holes", "224 holes", "A bare oak"]
 }

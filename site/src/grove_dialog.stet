@@ -1,10 +1,11 @@
-// Shows each oak as it will look when it's ripe, and lets the person walk to one.
+// Shows each oak as it will look when it's ripe, with its chalk, and lets the person walk to one.
 import icons { Icon }
 import widgets/dialog
 import ./acorn { Width }
 import ./calendar { date_of }
+import ./chalk_art { Marks }
 import ./grove
-import ./oak { Oak, Picture }
+import ./oak { Oak }
 import ./stage { center_of }
 import ./world
 
@@ -34,17 +35,19 @@ pub view GroveDialog(on.close) {
 
 view Choice(tree: Oak, note: Str, ...button) {
   <button class="plain choice" ...>
-    <Thumbnail picture={tree.holes}/>
+    <Thumbnail tree={tree}/>
     <b>{tree.holes.size.with_noun("hole", "holes")}</b>
+    <span class="mark-count">{tree.sketch.marks.size.with_noun("mark", "marks")}</span>
     <small>{note}</small>
   </button>
 }
 
-view Thumbnail(picture: Picture) {
+view Thumbnail(tree: Oak) {
   <svg class="thumbnail" viewBox="10 126 700 700" aria-hidden="true">
     for width in Width.all {
-      cells = picture.keys().filter(cell => picture.get(cell) == width)
+      cells = tree.holes.keys().filter(cell => tree.holes.get(cell) == width)
       <path class={width.name} d={cells.map(cell => "M{center_of(cell).svg()}h0").join("")}/>
     }
+    <Marks marks={tree.sketch.marks}/>
   </svg>
 }

@@ -1,6 +1,7 @@
 import json
 import test_tabs { BrowserTab, css, open_blank_tab }
 import ./acorn { Width }
+import ./grid { Cell }
 import ./oak { Oak }
 
 // An oak with these holes along its top row, where they're at x = 60, 90, 120… and y = 190.
@@ -67,3 +68,9 @@ pub fn has_mark(tab: BrowserTab, color: Str, x: Int, y: Int) -> Bool {
 }
 
 pub fn saved_oak(tab: BrowserTab) -> Oak { json.decode<Oak>(tab.stored(:local, "oak") else "") }
+
+// The same oak, with gold marks on these tiles.
+pub fn sketched(take tree: Oak, cells: [Cell], id: Str = "id") -> Oak {
+  tree.redraw(tree.marks_with(cells, :gold), id)
+  tree
+}

@@ -1,13 +1,13 @@
 // The holes in the trunk, the acorns that sit in them, and the chalk between them.
 import ./acorn_art { Hole, SetNut }
-import ./chalk_art { Mark }
+import ./chalk_art { Marks }
 import ./scenery { Layer }
 import ./stage { center_of }
 import ./world
 
 pub view Mosaic() {
   <Layer><Holes/></Layer>
-  <Layer><Marks/></Layer>
+  <Layer><Marks marks={world.marks}/></Layer>
   <Layer><SetAcorns/></Layer>
   if world.looks_whole { <Layer><Glints/></Layer> }
 }
@@ -24,10 +24,6 @@ view Holes() {
       }
     }
   </g>
-}
-
-view Marks() {
-  for cell, width in world.marks { <Mark at={center_of(cell)} width={width}/> }
 }
 
 view SetAcorns() {

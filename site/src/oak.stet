@@ -47,6 +47,14 @@ pub fn Oak.covers(self, other: Oak) -> Bool {
   other.holes.all((cell, width) => @holes.get(cell) == width)
 }
 
+pub fn Oak.is_blank(self) -> Bool { @holes.is_empty() and @sketch.marks.is_empty() }
+
+// Whether `other` has nothing that needs keeping beside this oak. Holes never close, but marks come
+// and go, so a sketch is known by its id.
+pub fn Oak.stands_in_for(self, other: Oak) -> Bool {
+  @covers(other) and (other.sketch.marks.is_empty() or @sketch.id == other.sketch.id)
+}
+
 // Whether every hole shows the color that it was drilled for.
 pub fn Oak.is_whole(self) -> Bool {
   claim result == every cell, _ in @holes { @acorns.has(cell) }

@@ -1,5 +1,5 @@
 import test_tabs { css, open_tab }
-import ./helpers { by_color, oak_on, open_with }
+import ./helpers { by_color, marks, oak_on, open_with, sketched }
 
 with test_tabs
 
@@ -23,4 +23,13 @@ test "a link that's cut short changes nothing, and says so" {
   tab = open_tab("/?picture=gyy")
   expect tab.is_visible("The picture in that link is damaged or cut short.")
   expect tab.count(css(".holes .hole")) == 291
+}
+
+test "a link carries no chalk, and following one's own keeps the sketch" {
+  tab = open_with(sketched(oak_on(0, [:green]), [1, 2]))
+  tab.click("Copy a link")
+  query = (tab.copied() else "").cut('?').1 else ""
+  expect query == "picture=g" + "0".repeat(471)
+  tab.visit("/?{query}")
+  expect marks(tab) == [0, 2, 0, 0]
 }
