@@ -51,6 +51,7 @@ claim never uses Storage.set except [
 ]
 
 task arrive {
+  world.warn_of_damaged_chalk()
   backup.restore()
   sharing.follow_link()
 }

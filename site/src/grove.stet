@@ -4,6 +4,7 @@ import json { Json }
 import storage
 import widgets/toasts
 import ./oak { Oak }
+import ./salvage { listed_oaks, read_oak, scattered_oaks }
 import ./starters
 import ./world
 
@@ -30,9 +31,12 @@ fn Grove.remove(edit self, tree: Oak) {
 // An oak that's damaged is left out, so that it doesn't take the others with it.
 fn read_grove(text: Str) -> Grove? {
   if json.try_decode<Grove>(text) is some(whole) { return whole }
-  document = try json.parse_object(text)
-  entries = try document.at("oaks").as_list()
-  Grove { oaks: entries.filter_map(entry => json.try_decode<Oak>(entry.json())) }
+  if listed_oaks(text) is some(entries) {
+    return Grove { oaks: entries.filter_map(entry => read_oak(entry)) }
+  }
+
+  oaks = scattered_oaks(text).filter_map(entry => read_oak(entry))
+  if oaks.is_empty() { none } else { Grove { oaks } }
 }
 
 live saved = storage.slot(
@@ -47,8 +51,16 @@ task warn_of_damage {
   restart on @others, @saved.is_unreadable
 
   if Storage.get(:local, "grove") is some(text) and json.try_decode<Grove>(text) is none {
-    toasts.show("Not every oak in your grove could be read.", kind: :warning, duration: 0s)
+    toasts.show(warning_about(text), kind: :warning, duration: 0s)
   }
+}
+
+fn warning_about(damaged: Str) -> Text {
+  if listed_oaks(damaged) is some(entries) and entries.all(entry => read_oak(entry) is not none) {
+    return salvage.chalk_warning
+  }
+
+  "Not every oak in your grove could be read."
 }
 
 // Each oak is saved in its new place before it leaves the old one, so that full storage can't lose

@@ -302,3 +302,19 @@ test "marks that another tab rubs out aren't taken for lost" {
   work_leftward(second, 2)
   expect marks(first) == [0, 0, 0, 0] and choices(first) == ["0 holes", "224 holes", "A bare oak"]
 }
+
+test "damaged chalk costs no oak its holes, on the page or in the grove, and there's a warning" {
+  (junk, is_json) = each((`[0,"gold"]`, true), ("[6,", false))
+  grove = Grove { oaks: [sketched(oak_on(0, [:gold]), [6]), sketched(Oak(), [7])] }
+  tab = open_with_grove(json.encode(grove).replace(`[6,"gold"]`, junk))
+  on_page = json.encode(sketched(oak_on(76, [:green, :brown]), [6]))
+  tab.store(:local, "oak", on_page.replace(`[6,"gold"]`, junk))
+  if each(false, true) { tab.reload() }
+  expect tab.count(css(warning)) == 2
+  expect tab.count(css(warning), showing: "Some chalk") == if is_json { 2 } else { 1 }
+  expect by_color(tab, ".set .acorn") == [1, 0, 0, 1] and marks(tab) == [0, 0, 0, 0]
+  walk(tab, "0 holes")
+  tab.reload()
+  expect choices(tab) == ["0 holes", "2 holes", "1 hole", "A bare oak"]
+  expect marks(tab) == [0, 1, 0, 0] and tab.count(css(warning)) == 0
+}

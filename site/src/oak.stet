@@ -24,6 +24,7 @@ pub type Oak {
   pub readonly holes: Picture = Map(),
   pub readonly acorns: Map<Cell, Acorn> = Map(),
   pub readonly ground: Ground = Ground(),
+  // This has to stay last, for salvage.stet.
   pub readonly sketch: Sketch = Sketch {},
 }
   // No tile has both a mark and a hole.

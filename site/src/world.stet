@@ -1,4 +1,5 @@
 // The oak that's on the page, and the clock that drives it.
+import json
 import page
 import storage
 import widgets/toasts
@@ -10,6 +11,7 @@ import ./day_rules
 import ./grid { Cell }
 import ./grove
 import ./oak { Move, Oak, Picture }
+import ./salvage
 import ./sound
 import ./starters
 import ./woodpecker { Event, Woodpecker, chore_for }
@@ -21,12 +23,19 @@ pub table Pace | times: Int {
 }
 
 // The saved oak is the only one. When another tab changes it, this tab stops its clock and watches.
-live saved = storage.slot("oak", starters.first_oak(), on.outside_change: stand_by())
+live saved = storage.slot("oak", starters.first_oak(), from_text: salvage.read_oak, on.outside_change: stand_by())
 
 task warn_of_damage {
   run while @saved.is_unreadable
 
   toasts.show("Your saved oak couldn't be read, so here's the owl.", kind: :warning, duration: 0s)
+}
+
+pub fn warn_of_damaged_chalk() {
+  text = Storage.get(:local, "oak") else return
+  if not @saved.is_unreadable and json.try_decode<Oak>(text) is none {
+    toasts.show(salvage.chalk_warning, kind: :warning, duration: 0s)
+  }
 }
 
 // A browser has no lock on its storage, so another tab may save over this before hearing of it.
@@ -196,6 +205,7 @@ fn catch_up() {
 fn stand_by() {
   @is_playing = false
   catch_up()
+  warn_of_damaged_chalk()
   own = @last_saved_here.take() else return
 
   // Someone who has cleared the page's storage doesn't want their oak back.
