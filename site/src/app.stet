@@ -14,6 +14,7 @@ import ./mosaic { Mosaic }
 import ./scenery { Scenery }
 import ./sharing
 import ./sketching
+import ./sketchpad { Sketchpad }
 import ./sound
 import ./speaker { BrowserSpeaker, Speaker }
 import ./toolbox { Toolbox }
@@ -30,7 +31,9 @@ claim before world.update(was, now) { now.has_holes_of(was) }
 claim before world.update(was, now) { day_rules.only_goes_forward(was, now) }
 
 // An oak that has holes or marks is only replaced once it's been saved in the grove.
-claim before world.replace_oak(left, _) { (left.holes.is_empty() and left.sketch.marks.is_empty()) or grove.keep(left) returned true }
+claim before world.replace_oak(left, _) {
+  (left.holes.is_empty() and left.sketch.marks.is_empty()) or grove.keep(left) returned true
+}
 
 // An oak only leaves the grove once it's been saved as the one on the page, or if it's the copy
 // that the grove couldn't save.
@@ -83,6 +86,7 @@ view Page() {
       <Trunk/>
     </div>
     <div class="side-column">
+      <Sketchpad/>
       <Almanac/>
       <Menu/>
     </div>

@@ -69,7 +69,10 @@ pub fn pointer_up() {
 }
 
 // A context menu takes the pointer away, and the button is never heard to come up.
-pub fn end_stroke() { @stroke = none }
+pub fn end_stroke() {
+  @stroke = none
+  sketching.end_step()
+}
 
 // A finger leaves when it lifts, or when the browser takes it over to scroll.
 pub fn pointer_leave(event: PointerEvent) {
@@ -78,7 +81,7 @@ pub fn pointer_leave(event: PointerEvent) {
 }
 
 pub fn let_go() {
-  @stroke = none
+  end_stroke()
   @aim = none
 }
 
@@ -89,6 +92,7 @@ pub fn move_aim(direction: Direction) {
 
 pub fn work_at_aim() {
   if @aim is some(cell) { begin_work_at(cell) }
+  if @stroke is none { sketching.end_step() }
 }
 
 fn point_in_scene(event: PointerEvent) -> Point {

@@ -1,13 +1,25 @@
 // The chalk, which lets a picture be tried out before it's drilled.
 import storage
+import extra/undo { History }
 import ./acorn { Width }
 import ./grid { Cell }
 import ./hand
+import ./oak { Oak, Picture }
 import ./world
 
 // Switching ends the stroke, or a drag that began in chalk would go on as holes.
 live saved_choice = storage.slot("chalk", false, on.outside_change: hand.end_stroke())
 pub live chalks_first = @saved_choice.value
+
+var history = History<Picture>.new()
+pub live can_undo = @history.can_undo()
+pub live can_redo = @history.can_redo()
+
+// The marks from before the step that's being made, once it has changed any.
+var step_began_with: Picture? = none
+
+// The oak as this tab last chalked it, which is what the history leads up to.
+var last_chalked = Oak()
 
 pub fn toggle_chalk() {
   hand.end_stroke()
@@ -16,8 +28,56 @@ pub fn toggle_chalk() {
 
 // Puts this mark on the tiles, or with none rubs them out.
 pub fn draw(cells: [Cell], mark: Width?) {
-  tree = world.newest_oak()
+  tree = newest_oak()
   marks = tree.marks_with(cells, mark)
   if marks == tree.sketch.marks { return }
+  if @step_began_with is none { @step_began_with = tree.sketch.marks }
+  save(marks)
+}
+
+pub fn end_step() {
+  before = @step_began_with.take() else return
+  if before != world.marks { @history.record(before) }
+}
+
+pub fn wipe() {
+  hand.end_stroke()
+  draw(newest_oak().sketch.marks.keys(), none)
+  end_step()
+}
+
+pub fn step_back() {
+  hand.end_stroke()
+  var marks = newest_oak().sketch.marks
+  if @history.undo(edit marks) { save(marks) }
+}
+
+pub fn step_forward() {
+  hand.end_stroke()
+  var marks = newest_oak().sketch.marks
+  if @history.redo(edit marks) { save(marks) }
+}
+
+fn save(marks: Picture) {
   world.redraw(marks)
+  @last_chalked = world.tree
+}
+
+// A tab that was frozen has missed what the others saved, and mustn't undo it.
+fn newest_oak() -> Oak {
+  tree = world.newest_oak()
+  forget_stale_steps()
+  tree
+}
+
+// Another tab may pass days without harm to the history, but not chalk, drill or walk.
+pub fn forget_stale_steps() {
+  if world.tree.sketch != @last_chalked.sketch or world.tree.holes != @last_chalked.holes {
+    forget_steps()
+  }
+}
+
+pub fn forget_steps() {
+  @history.clear()
+  @step_began_with = none
 }

@@ -12,6 +12,7 @@ import ./grid { Cell }
 import ./grove
 import ./oak { Move, Oak, Picture }
 import ./salvage
+import ./sketching
 import ./sound
 import ./starters
 import ./woodpecker { Event, Woodpecker, chore_for }
@@ -23,7 +24,12 @@ pub table Pace | times: Int {
 }
 
 // The saved oak is the only one. When another tab changes it, this tab stops its clock and watches.
-live saved = storage.slot("oak", starters.first_oak(), from_text: salvage.read_oak, on.outside_change: stand_by())
+live saved = storage.slot(
+  "oak",
+  starters.first_oak(),
+  from_text: salvage.read_oak,
+  on.outside_change: stand_by(),
+)
 
 task warn_of_damage {
   run while @saved.is_unreadable
@@ -171,6 +177,7 @@ pub fn stand_at(next: Oak, left: Oak) -> Bool {
   if not replace_oak(left, next) { return false }
   @last_saved_here = next
   @is_playing = starts_by_itself(next)
+  sketching.forget_steps()
   catch_up()
   not @saved.has_failed
 }
@@ -205,6 +212,7 @@ fn catch_up() {
 fn stand_by() {
   @is_playing = false
   catch_up()
+  sketching.forget_stale_steps()
   warn_of_damaged_chalk()
   own = @last_saved_here.take() else return
 
@@ -227,6 +235,7 @@ pub fn drill(cell: Cell, width: Width) {
   if @tree.holes.has(cell) { return }
   if not tend(it => it.drill(cell, width)) { return }
   backup.record(@tree.holes, cell)
+  sketching.forget_steps()
   @bird.add(:drill(cell))
 }
 
