@@ -98,3 +98,16 @@ test "a bird that's told not to press still doesn't after a reload" {
   wait(6s)
   expect tab.count(css(".set .acorn")) == 0
 }
+
+test "the calendar waits for a dialog, and then goes on if it was playing" {
+  (open, close) = each(("Another oak", "Stay here"), ("Help", "Back to the oak"))
+  is_paused = each(false, true)
+  tab = open_with(oak_on(44, [:green]))
+  if is_paused { tab.click("Pause") }
+  tab.click(open)
+  wait(1m)
+  tab.click(close)
+  expect date(tab) == "15 October, Year 1"
+  wait(1s)
+  expect date(tab) == if is_paused { "15 October, Year 1" } else { "16 October, Year 1" }
+}

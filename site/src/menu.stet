@@ -1,25 +1,16 @@
 // The buttons for everything that isn't the oak itself.
 import icons { Icon }
+import ./dialogs
 import ./grove_dialog { GroveDialog }
-import ./hand
 import ./help_dialog { HelpDialog }
 import ./sharing
 import ./sound
 
 pub view Menu() {
-  var shows_grove = false
-  var shows_help = false
-
-  fn close_dialog() {
-    @shows_grove = false
-    @shows_help = false
-    hand.wait_out_double_click()
-  }
-
-  if @shows_help { <HelpDialog on.close={close_dialog()}/> }
-  if @shows_grove { <GroveDialog on.close={close_dialog()}/> }
+  if dialogs.shown == :help { <HelpDialog on.close={dialogs.close()}/> }
+  if dialogs.shown == :grove { <GroveDialog on.close={dialogs.close()}/> }
   <div class="panel menu">
-    <button class="walk" on.click={@shows_grove = true}>
+    <button class="walk" on.click={dialogs.show(:grove)}>
       <Icon name={icons.trees}/>"Another oak"
     </button>
     <button
@@ -39,7 +30,7 @@ pub view Menu() {
     >
       <Icon name={if sound.is_on { icons.volume_2 } else { icons.volume_x }}/>
     </button>
-    <button class="icon" aria-label="Help" data-tip="How it works" on.click={@shows_help = true}>
+    <button class="icon" aria-label="Help" data-tip="How it works" on.click={dialogs.show(:help)}>
       <Icon name={icons.info}/>
     </button>
   </div>

@@ -8,6 +8,7 @@ import ./backup
 import ./calendar { Day, is_harvest, is_ripe }
 import ./chains { in_chains }
 import ./day_rules
+import ./dialogs
 import ./grid { Cell }
 import ./grove
 import ./oak { Move, Oak, Picture }
@@ -90,7 +91,7 @@ task keep_time {
 // A pause only stops the calendar, so the bird still finishes its chores.
 fn advance(seconds: F64) {
   make_heard(@bird.advance(seconds))
-  if not @is_playing { return }
+  if not @is_playing or dialogs.shown is not none { return }
   @day_seconds += seconds
   if @bird.is_done() and @day_seconds >= least_seconds_in_day(@tree) { begin_day() }
 }

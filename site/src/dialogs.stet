@@ -1,0 +1,13 @@
+// Which dialog is up. The calendar waits for it.
+import ./hand
+
+pub type Kind = grove | help
+
+pub var shown: Kind? = none
+
+pub fn show(kind: Kind) { @shown = kind }
+
+pub fn close() {
+  @shown = none
+  hand.wait_out_double_click()
+}
