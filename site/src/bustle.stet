@@ -2,13 +2,16 @@
 import ./acorn_art { Nut, lean_at }
 import ./bird_art { Bird }
 import ./scenery { Layer }
+import ./sketching
 import ./stage { point_of }
 import ./world
 
 pub view Bustle() {
   <Layer>
-    <Rattling/>
-    <Airborne/>
+    if not sketching.is_previewing {
+      <Rattling/>
+      <Airborne/>
+    }
     <Bird beak={world.bird.beak} faces_left={world.bird.faces_left} pose={world.bird.pose()}/>
   </Layer>
 }

@@ -4,7 +4,7 @@ import ./hand { Tool }
 import ./sketching
 import ./world
 
-pub type Shortcut = choose(Tool) | chalk | undo | redo | mirror | play
+pub type Shortcut = choose(Tool) | chalk | preview | undo | redo | mirror | play
 
 pub const commands: List<Command<Shortcut>> = [
   Command { id: :choose(:drill(:green)), label: "Drill for green", keys: "1" },
@@ -14,6 +14,7 @@ pub const commands: List<Command<Shortcut>> = [
   Command { id: :choose(:press), label: "Press in acorns", keys: "5" },
   Command { id: :choose(:rub_out), label: "Rub out", keys: "6" },
   Command { id: :chalk, label: "Chalk first", keys: "c" },
+  Command { id: :preview, label: "See it ripe", keys: "v" },
   Command { id: :undo, label: "Undo", keys: "mod+z" },
   Command { id: :redo, label: "Redo", keys: "mod+shift+z" },
   Command { id: :mirror, label: "Mirror left and right", keys: "m" },
@@ -27,6 +28,7 @@ pub fn press(event: KeyEvent) {
   match shortcut {
     :choose(tool) => hand.choose(tool)
     :chalk => sketching.toggle_chalk()
+    :preview => sketching.toggle_preview()
     :undo => sketching.step_back()
     :redo => sketching.step_forward()
     :mirror => hand.toggle_mirror()

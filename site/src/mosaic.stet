@@ -1,11 +1,17 @@
 // The holes in the trunk, the acorns that sit in them, and the chalk between them.
 import ./acorn_art { Hole, SetNut }
 import ./chalk_art { Marks }
+import ./preview { Preview }
 import ./scenery { Layer }
+import ./sketching
 import ./stage { center_of }
 import ./world
 
 pub view Mosaic() {
+  if sketching.is_previewing { <Preview/> } else { <RealOak/> }
+}
+
+view RealOak() {
   <Layer><Holes/></Layer>
   <Layer><Marks marks={world.marks}/></Layer>
   <Layer><SetAcorns/></Layer>

@@ -11,6 +11,8 @@ import ./world
 live saved_choice = storage.slot("chalk", false, on.outside_change: hand.end_stroke())
 pub live chalks_first = @saved_choice.value
 
+pub var is_previewing = false
+
 var history = History<Picture>.new()
 pub live can_undo = @history.can_undo()
 pub live can_redo = @history.can_redo()
@@ -25,6 +27,9 @@ pub fn toggle_chalk() {
   hand.end_stroke()
   @saved_choice.set(not @chalks_first)
 }
+
+pub fn toggle_preview() { @is_previewing = not @is_previewing }
+pub fn end_preview() { @is_previewing = false }
 
 // Puts this mark on the tiles, or with none rubs them out.
 pub fn draw(cells: [Cell], mark: Width?) {

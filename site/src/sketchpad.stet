@@ -7,6 +7,15 @@ pub view Sketchpad() {
   <section class="panel sketchpad" aria-label="The sketch">
     <header>
       <h2>{world.marks.size.with_noun("mark", "marks")}</h2>
+      <label>
+        <input
+          type="checkbox"
+          role="switch"
+          checked={sketching.is_previewing}
+          on.change={sketching.toggle_preview()}
+        />
+        "See it ripe"
+      </label>
     </header>
     <div class="steps">
       <button

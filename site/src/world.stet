@@ -91,7 +91,7 @@ task keep_time {
 // A pause only stops the calendar, so the bird still finishes its chores.
 fn advance(seconds: F64) {
   make_heard(@bird.advance(seconds))
-  if not @is_playing or dialogs.shown is not none { return }
+  if not @is_playing or sketching.is_previewing or dialogs.shown is not none { return }
   @day_seconds += seconds
   if @bird.is_done() and @day_seconds >= least_seconds_in_day(@tree) { begin_day() }
 }
@@ -150,6 +150,7 @@ fn pass_day(edit tree: Oak, is_helped: Bool) -> List<Move> {
 pub fn skip_to(day: Day) {
   helps = @is_helped
   tend(it => pass_days_until(edit it, day, helps))
+  sketching.end_preview()
   catch_up()
 }
 
