@@ -18,6 +18,27 @@ pub table Width | girth: Girth {
 
 pub Width is Json
 
+// How many holes there are of each width.
+pub data Tally { green: Size, gold: Size, russet: Size, brown: Size }
+
+pub fn Tally.new(widths: [Width]) -> Tally {
+  Tally {
+    green: widths.count(width => width == :green),
+    gold: widths.count(width => width == :gold),
+    russet: widths.count(width => width == :russet),
+    brown: widths.count(width => width == :brown),
+  }
+}
+
+pub fn Tally.of(self, width: Width) -> Size {
+  match width {
+    :green => @green
+    :gold => @gold
+    :russet => @russet
+    :brown => @brown
+  }
+}
+
 // The harvest comes in four pickings, one for each color of the ripe picture. The rest between them
 // leaves out just those acorns that would change color during the ripe days.
 pub const days_in_picking = grip - (last_ripe_day - first_ripe_day)
@@ -36,6 +57,8 @@ pub fn Acorn.fits(self, width: Width, day: Day) -> Bool {
 }
 
 pub fn Acorn.color(self, day: Day) -> Width { color_at(@girth(day)) }
+
+pub fn Acorn.loosens_on(self, day: Day) -> Bool { day > @picked and (day - @picked) % grip == 0 }
 
 pub fn color_at(girth: Girth) -> Width {
   match girth {
@@ -66,6 +89,17 @@ pub fn crop_for(width: Width, count: Size) -> List<Acorn> {
     days_early = i * (days_in_picking - 1) / max(count - 1, 1)
     Acorn { picked: last_to_ripen(width).picked - days_early }
   })
+}
+
+// The acorns that the ripe picture needs, and that have been picked but aren't in the tree.
+pub fn missing_from(in_tree: [Acorn], holes: Tally, day: Day) -> List<Acorn> {
+  var missing = Width.all.flat_map(width => crop_for(width, holes.of(width)))
+  missing.retain(acorn => acorn.picked <= day)
+  for acorn in in_tree {
+    if missing.find(acorn) is some(at) { _ = missing.swap_remove(at) }
+  }
+
+  missing
 }
 
 // The youngest acorn that has this color on the ripe days.

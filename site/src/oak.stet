@@ -1,6 +1,6 @@
 // The oak and its rules. Only this file can change one, so the claims here hold for the whole page.
 import json { Json }
-import ./acorn { Acorn, Width, crop_for, freshest, last_to_ripen }
+import ./acorn { Acorn, Tally, Width, freshest, last_to_ripen, missing_from }
 import ./calendar { Day, days_in_year, is_harvest, is_ripe }
 import ./day_rules { count_from_basket, count_in, count_of, has_arrived }
 import ./grid { Cell }
@@ -344,7 +344,7 @@ fn Oak.stock(edit self, edit moves: List<Move>) {
   claim @adds_from_basket(old self, old moves, moves)
 
   freed = Set.of(moves.filter_map(move => move.from.cell()))
-  for i, acorn in @missing_acorns() {
+  for i, acorn in missing_from(@acorns.values(), Tally(@holes.values()), @day) {
     invariant @adds_to(old self)
     invariant @adds_from_basket(old self, old moves, moves)
 
@@ -354,17 +354,6 @@ fn Oak.stock(edit self, edit moves: List<Move>) {
     @acorns[cell] = acorn
     moves.push(Move { acorn, from: :basket, to: :hole(cell) })
   }
-}
-
-// The acorns that the ripe picture needs, and that have been picked but aren't in the tree.
-fn Oak.missing_acorns(self) -> List<Acorn> {
-  var missing = Width.all.flat_map(width => crop_for(width, @holes_of(width)))
-  missing.retain(acorn => acorn.picked <= @day)
-  for _, acorn in @acorns {
-    if missing.find(acorn) is some(at) { _ = missing.swap_remove(at) }
-  }
-
-  missing
 }
 
 // This makes a ripe picture whole, whatever `stock` has planned. Its acorns would all loosen on one
