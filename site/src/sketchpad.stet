@@ -1,5 +1,7 @@
 // The panel for the sketch as a whole.
 import icons { Icon }
+import ./acorn { Tally, Width }
+import ./forecast { extra_holes, forecast_for }
 import ./sketching
 import ./world
 
@@ -40,5 +42,37 @@ pub view Sketchpad() {
         "Wipe the sketch"
       </button>
     </div>
+    if sketching.chalks_first or sketching.is_previewing { <Outlook/> }
   </section>
+}
+
+view Outlook() {
+  live holes = Tally(world.tree.holes.values() + world.marks.values())
+  live expected = forecast_for(@holes)
+
+  <div class="forecast" role="status">
+    <h3>"Forecast for a whole harvest"</h3>
+    <ul>
+      <li>{@expected.moves.with_noun("move", "moves")}</li>
+      <li>{@expected.drops.with_noun("drop", "drops")}</li>
+      <li>"{@expected.dry} dry"</li>
+    </ul>
+    if (@expected.drops > 0 or @expected.dry > 0)
+        and advice_on(extra_holes(@holes)) is some(advice) {
+      <p class="extra">{advice}</p>
+    }
+  </div>
+}
+
+fn advice_on(extra: Tally) -> Text? {
+  lacking = Width.all.filter(width => extra.of(width) > 0)
+  first = try lacking.first()
+  var advice =
+    "Try " + extra.of(first).with_noun("more {first.name} hole", "more {first.name} holes")
+  for width in lacking[1..] {
+    joint = if lacking.last() == width { " and" } else { "," }
+    advice.add("{joint} {extra.of(width)} more {width.name}")
+  }
+
+  advice + "."
 }
