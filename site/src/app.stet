@@ -1,3 +1,4 @@
+import widgets/dialog
 import widgets/toasts
 import widgets/tooltips
 import ./acorn_art { AcornTemplate }
@@ -11,6 +12,7 @@ import ./hand
 import ./keys
 import ./menu { Menu }
 import ./mosaic { Mosaic }
+import ./oak { Oak }
 import ./scenery { Scenery }
 import ./sharing
 import ./sketching
@@ -40,6 +42,9 @@ claim before world.replace_oak(left, _) {
 claim before grove.Grove.remove(_, tree) {
   world.stand_at(tree, _) returned true or grove.keep(tree) returned false
 }
+
+// A sketch is only drilled after a yes.
+claim before Oak.drill_sketch(_, _) { dialog.confirm returned true }
 
 // There's no other way to save anything.
 claim never uses Storage.set except [
@@ -90,6 +95,7 @@ view Page() {
       <Almanac/>
       <Menu/>
     </div>
+    <dialog.ConfirmDialog/>
     <toasts.ToastList on.pointerup={hand.wait_out_double_click()}/>
     <tooltips.Tooltips/>
   </main>

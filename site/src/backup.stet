@@ -14,10 +14,10 @@ Backup is Json
 // After a crash, the latest value arrives a moment after the page opens, as an outside change.
 live saved = storage.slot("pictures", Backup {}, area: :unsent, on.outside_change: restore())
 
-// The picture takes the place of its copy from before that hole.
-pub fn record(picture: Picture, new_hole: Cell) {
+// The picture takes the place of its copy from before those holes.
+pub fn record(picture: Picture, new_holes: [Cell]) {
   var earlier = copy picture
-  _ = earlier.swap_remove(new_hole)
+  for cell in new_holes { _ = earlier.swap_remove(cell) }
   (was, now) = (pattern.to_link(earlier), pattern.to_link(picture))
   @saved.change(it => {
     it.pictures.retain(letters => letters != was)

@@ -1,7 +1,7 @@
 // Which dialog is up. The calendar waits for it.
 import ./hand
 
-pub type Kind = grove | help
+pub type Kind = grove | help | question
 
 pub var shown: Kind? = none
 

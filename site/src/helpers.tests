@@ -40,11 +40,10 @@ pub fn click_at(tab: BrowserTab, x: F64, y: F64) {
   tab.pointer_up()
 }
 
-// Drags along the top row.
-pub fn drag(tab: BrowserTab, from_x: F64, to_x: F64) {
-  tab.point_at(trunk, from_x, 190)
+pub fn drag(tab: BrowserTab, from_x: F64, to_x: F64, y: F64 = 190.0) {
+  tab.point_at(trunk, from_x, y)
   tab.pointer_down()
-  tab.point_at(trunk, to_x, 190)
+  tab.point_at(trunk, to_x, y)
   tab.pointer_up()
 }
 

@@ -137,6 +137,30 @@ pub fn Oak.drill(edit self, cell: Cell, width: Width) -> Bool {
   true
 }
 
+// Drills every mark, unless this is no longer the sketch that was agreed to.
+pub fn Oak.drill_sketch(edit self, agreed: Oak) -> Mismatch? {
+  claim (result is none) == (old @sketch == agreed.sketch and (old self).has_holes_of(agreed))
+  claim result is none or identical(self, old self)
+  claim if result is none {
+    @sketch.marks.is_empty() and every cell: Cell {
+      @holes.get(cell)
+        == if agreed.sketch.marks.has(cell) {
+          agreed.sketch.marks.get(cell)
+        } else {
+          (old @holes).get(cell)
+        }
+    }
+  }
+
+  claim @sketch.id == old @sketch.id
+  claim identical(self, Oak { ..old self, holes: @holes, sketch: @sketch })
+
+  if @mismatch_with(agreed) is some(mismatch) { return mismatch }
+  for cell, width in agreed.sketch.marks { _ = @drill(cell, width) }
+
+  none
+}
+
 pub type Refusal = no_hole | out_of_season | taken | too_tight
 
 pub fn Oak.refusal_to_press(self, cell: Cell) -> Refusal? {

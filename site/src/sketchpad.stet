@@ -1,6 +1,7 @@
 // The panel for the sketch as a whole.
 import icons { Icon }
 import ./acorn { Tally, Width }
+import ./consent
 import ./forecast { extra_holes, forecast_for }
 import ./sketching
 import ./world
@@ -42,6 +43,9 @@ pub view Sketchpad() {
         "Wipe the sketch"
       </button>
     </div>
+    <button disabled={world.marks.is_empty()} on.click={consent.ask_to_drill()}>
+      <Icon name={icons.bird}/>"Drill the sketch"
+    </button>
     if sketching.chalks_first or sketching.is_previewing { <Outlook/> }
   </section>
 }

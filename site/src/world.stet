@@ -11,7 +11,7 @@ import ./day_rules
 import ./dialogs
 import ./grid { Cell }
 import ./grove
-import ./oak { Move, Oak, Picture }
+import ./oak { Mismatch, Move, Oak, Picture }
 import ./salvage
 import ./sketching
 import ./sound
@@ -235,10 +235,20 @@ pub fn redraw(marks: Picture) {
 
 pub fn drill(cell: Cell, width: Width) {
   if @tree.holes.has(cell) { return }
-  if not tend(it => it.drill(cell, width)) { return }
-  backup.record(@tree.holes, cell)
+  if tend(it => it.drill(cell, width)) { follow_drilling([cell]) }
+}
+
+// The marks become holes in a single save, so a reload finds all of one or all of the other.
+pub fn drill_sketch(agreed: Oak) -> Mismatch? {
+  mismatch = tend(it => it.drill_sketch(agreed))
+  if mismatch is none { follow_drilling(agreed.sketch.marks.keys().sorted()) }
+  mismatch
+}
+
+fn follow_drilling(new_holes: [Cell]) {
+  backup.record(@tree.holes, new_holes)
   sketching.forget_steps()
-  @bird.add(:drill(cell))
+  for cell in new_holes { @bird.add(:drill(cell)) }
 }
 
 pub fn press(cell: Cell) {
