@@ -73,7 +73,7 @@ dialog { background: var(--paper) }
 }
 
 /* In a short window, the panels close up, and the page scrolls if they still don't fit. */
-@media (min-width: 62.01rem) and (max-height: 42rem) {
+@media (min-width: 62.01rem) and (max-height: 49rem) {
   .page { height: auto; min-height: 100dvh }
   .side-column { gap: 0.4rem; margin-block: 0.4rem }
   .panel { gap: 0.4rem; padding-block: 0.6rem }

@@ -1,6 +1,6 @@
 import test_tabs { becomes_true, css, open_tab, wait }
 import ./acorn { Width }
-import ./helpers { by_color, has_acorn, oak_on, open_with }
+import ./helpers { by_color, has_acorn, oak_on, open_chalking, open_with, sketched }
 
 with test_tabs
 
@@ -118,4 +118,23 @@ test "only the twenty youngest saplings are drawn" {
 
   // Four are new, with three leaves each. Four have five, and the rest have seven.
   expect tab.count(css(".leaf")) == 4 * 3 + 4 * 5 + 12 * 7
+}
+
+test "with the longest forecast and the preview, every panel can be reached and no tile is covered" {
+  set_time_limit(120s)
+  tab = open_chalking(sketched(oak_on(0, List.filled(471, Width.brown)), [471]))
+  tab.click("See it ripe")
+  expect tab.is_visible("Try 471 more green holes, 470 more gold and 471 more russet.")
+  for (width, height) in [
+    (320, 640), (390, 800), (1024, 600), (1280, 720), (1280, 785), (1280, 800),
+  ] {
+    tab.resize(width, height)
+    expect not tab.overflows_horizontally(css("html, .panel, .tool"))
+    whole = tab.bounding_box(css(".page"))
+    if width == 1280 { expect whole.height == F64(height) }
+    for box in tab.bounding_boxes(css(".panel, .preview-label")) {
+      expect not box.overlaps(tab.bounding_box(css(".preview")))
+      expect box.y >= whole.y and box.y + box.height <= whole.y + whole.height
+    }
+  }
 }

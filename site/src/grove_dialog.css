@@ -1,7 +1,7 @@
 .grove { width: 38rem }
 .oaks { display: grid; grid-template-columns: repeat(auto-fill, minmax(min(10rem, 40%), 1fr)); gap: 0.5rem }
 
-.choice { display: grid; grid-template-columns: 1fr; gap: 0; padding: 0.4rem; border: 2px solid transparent; border-radius: 0.7rem; text-align: center }
+.choice { display: grid; grid-template-columns: 1fr; align-content: start; gap: 0; padding: 0.4rem; border: 2px solid transparent; border-radius: 0.7rem; text-align: center }
 .choice:hover { background: #efe4cd }
 .choice[aria-current] { border-color: var(--primary) }
 .choice small { color: var(--soft-ink) }

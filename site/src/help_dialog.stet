@@ -23,7 +23,28 @@ pub view HelpDialog(on.close) {
       "it needs from the basket, so that it comes right from 15 to 19 November. For a challenge, "
       "turn off “The bird presses too” and time them all yourself."
     </p>
-    <p>"On the trunk, the arrow keys aim and Enter uses the tool. These keys work anywhere:"</p>
+    <h3>"Sketching in chalk"</h3>
+    <p>
+      "Holes never close, so try a picture out with “Chalk first”. The four widths then leave marks, "
+      "which stay with their oak. Chalk over a mark to change it, remove it with “Rub out”, or remove "
+      "them all with “Wipe the sketch”. Undo and Redo step through your strokes and wipes, until "
+      "you drill, walk, reload or change the sketch in another tab."
+    </p>
+    <p>
+      "“See it ripe” previews every hole and mark with its acorn, while the calendar waits. When you "
+      "like what you see, “Drill the sketch” asks first, and then the bird drills every mark."
+    </p>
+    <p>
+      "With either switch on, the forecast tells what the holes and marks would bring from "
+      "1 September through 15 November, if the bird did the pressing: moves from hole to hole, acorns "
+      "that drop, and acorns that go in already dry. If any drop or go in dry, it names the extra "
+      "holes that would give each width as many as the next tighter one."
+    </p>
+    <h3>"Keys"</h3>
+    <p>
+      "Tab reaches every button and switch. On the trunk, the arrow keys aim and Enter uses the tool. "
+      "These keys work anywhere:"
+    </p>
     <shortcuts.Sheet commands={keys.commands}/>
     <footer><button class="primary" on.click={on.close()}>"Back to the oak"</button></footer>
   </dialog.Dialog>

@@ -27,3 +27,15 @@ test "the keys that the help lists do what it says" {
   tab.press("p")
   expect tab.is_checked("Mirror left and right") and tab.is_visible("Play")
 }
+
+test "the help explains each control for the sketch" {
+  tab = open_with(oak_on(0, []))
+  tab.click("Help")
+  help = tab.texts(css("dialog p")).join(" ")
+  for name in [
+    "Chalk first", "Rub out", "Wipe the sketch", "Undo", "Redo", "See it ripe", "forecast",
+    "Drill the sketch",
+  ] {
+    expect help.contains(name)
+  }
+}

@@ -75,7 +75,7 @@ test "Undo and Redo step through whole strokes, and a new one empties Redo" {
   tab.click("Rub out")
   click_at(tab, 60, 190)
   expect marks(tab) == [3, 1, 0, 0]
-    and tab.is_visible("4 marks")
+    and tab.is_visible("4 chalk marks")
     and saved_oak(tab).holes.is_empty()
   for expected in [[4, 1, 0, 0], [5, 0, 0, 0], [0, 0, 0, 0]] {
     tab.click("Undo")

@@ -9,7 +9,7 @@ import ./world
 pub view Sketchpad() {
   <section class="panel sketchpad" aria-label="The sketch">
     <header>
-      <h2>{world.marks.size.with_noun("mark", "marks")}</h2>
+      <h2>{world.marks.size.with_noun("chalk mark", "chalk marks")}</h2>
       <label>
         <input
           type="checkbox"
@@ -53,6 +53,7 @@ pub view Sketchpad() {
 view Outlook() {
   live holes = Tally(world.tree.holes.values() + world.marks.values())
   live expected = forecast_for(@holes)
+  live has_trouble = @expected.drops > 0 or @expected.dry > 0
 
   <div class="forecast" role="status">
     <h3>"Forecast for a whole harvest"</h3>
@@ -61,9 +62,10 @@ view Outlook() {
       <li>{@expected.drops.with_noun("drop", "drops")}</li>
       <li>"{@expected.dry} dry"</li>
     </ul>
-    if (@expected.drops > 0 or @expected.dry > 0)
-        and advice_on(extra_holes(@holes)) is some(advice) {
+    if @has_trouble and advice_on(extra_holes(@holes)) is some(advice) {
       <p class="extra">{advice}</p>
+    } else {
+      <p>"It counts from 1 September through 15 November."</p>
     }
   </div>
 }
