@@ -20,6 +20,9 @@ pub live can_redo = @history.can_redo()
 // The marks from before the step that's being made, once it has changed any.
 var step_began_with: Picture? = none
 
+// The forecast is for these, so that a drag doesn't wait for a new one at every tile.
+pub live finished_marks = @step_began_with else world.marks
+
 // The oak as this tab last chalked it, which is what the history leads up to.
 var last_chalked = Oak()
 

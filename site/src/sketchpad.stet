@@ -51,7 +51,7 @@ pub view Sketchpad() {
 }
 
 view Outlook() {
-  live holes = Tally(world.tree.holes.values() + world.marks.values())
+  live holes = Tally(world.tree.holes.values() + sketching.finished_marks.values())
   live expected = forecast_for(@holes)
   live has_trouble = @expected.drops > 0 or @expected.dry > 0
 

@@ -46,3 +46,14 @@ test "three widths can be lacking, or none" {
     == "Try 3 more green holes, 1 more gold and 2 more russet."
   expect advice_on(Tally { green: 0, gold: 0, russet: 0, brown: 0 }) is none
 }
+
+test "the forecast catches up as a drag ends, however it ends" {
+  set_time_limit(120s)
+  tab = open_chalking(oak_on(0, []))
+  tab.press("2")
+  tab.finger_down(trunk, 60, 190)
+  tab.finger_move(trunk, 120, 190)
+  expect tab.is_visible("3 chalk marks") and forecast_in(tab) == ["0 moves", "0 drops", "0 dry"]
+  if each(false, true) { tab.cancel_touch() } else { tab.finger_up() }
+  expect forecast_in(tab) == ["0 moves", "0 drops", "3 dry", "Try 3 more green holes."]
+}
