@@ -32,6 +32,11 @@ claim before world.update(was, now) { now.has_holes_of(was) }
 // Nor may it turn back time, uproot a sapling, or dislodge an acorn without passing a day.
 claim before world.update(was, now) { day_rules.only_goes_forward(was, now) }
 
+// Chalk is harmless. Unless a hole is drilled, a change to the sketch changes nothing else.
+claim before world.update(was, now) {
+  now.sketch == was.sketch or now.differs_only_in_chalk(was) or not was.has_holes_of(now)
+}
+
 // An oak that has holes or marks is only replaced once it's been saved in the grove.
 claim before world.replace_oak(left, _) {
   (left.holes.is_empty() and left.sketch.marks.is_empty()) or grove.keep(left) returned true

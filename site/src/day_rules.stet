@@ -7,6 +7,7 @@ import ./oak { Move, Oak }
 
 pub spec fn all_hold(before: Oak, after: Oak, moves: [Move]) -> Bool {
   identical(after.holes, before.holes)
+    and identical(after.sketch, before.sketch)
     and is_a_day_later(before, after)
     and stays_while_it_fits(before, after)
     and holds_while_ripe(before, after)

@@ -156,7 +156,8 @@ pub fn Oak.drill_sketch(edit self, agreed: Oak) -> Mismatch? {
   claim identical(self, Oak { ..old self, holes: @holes, sketch: @sketch })
 
   if @mismatch_with(agreed) is some(mismatch) { return mismatch }
-  for cell, width in agreed.sketch.marks { _ = @drill(cell, width) }
+  @sketch.marks = Map()
+  for cell, width in agreed.sketch.marks { @holes[cell] = width }
 
   none
 }
@@ -189,7 +190,7 @@ pub fn Oak.press(edit self, cell: Cell) -> Bool {
 // Goes on to the next day, and returns the moves that it brings.
 pub fn Oak.pass_day(edit self) -> List<Move> {
   // These make up `day_rules.all_hold`, which is too much to prove here as one claim.
-  claim identical(@holes, old @holes)
+  claim identical(@holes, old @holes) and identical(@sketch, old @sketch)
   claim day_rules.is_a_day_later(old self, self)
   claim day_rules.stays_while_it_fits(old self, self)
   claim day_rules.holds_while_ripe(old self, self)
@@ -235,6 +236,7 @@ spec fn Oak.adds_to(self, before: Oak) -> Bool {
   @year == before.year
     and @day == before.day
     and identical(@holes, before.holes)
+    and identical(@sketch, before.sketch)
     and every cell, acorn in before.acorns { @acorns.get(cell) == acorn }
 }
 
@@ -267,6 +269,7 @@ spec fn Oak.has_no_room_for_drops(self, before: Oak) -> Bool {
 // Turns the calendar, and takes out the acorns that no longer fit.
 fn Oak.dry_overnight(edit self) -> Map<Cell, Acorn> {
   claim day_rules.is_a_day_later(old self, self) and identical(@holes, old @holes)
+  claim identical(@sketch, old @sketch)
   claim day_rules.sprouts_in_spring(old self, self)
   claim every cell, acorn in old @acorns {
     if @holes.get(cell) is some(width) and acorn.fits(width, @day) { @acorns.get(cell) == acorn }

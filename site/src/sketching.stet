@@ -36,6 +36,8 @@ pub fn end_preview() { @is_previewing = false }
 
 // Puts this mark on the tiles, or with none rubs them out.
 pub fn draw(cells: [Cell], mark: Width?) {
+  claim never uses world.tend except [world.redraw]
+
   tree = newest_oak()
   marks = tree.marks_with(cells, mark)
   if marks == tree.sketch.marks { return }
@@ -49,18 +51,24 @@ pub fn end_step() {
 }
 
 pub fn wipe() {
+  claim never uses world.tend except [world.redraw]
+
   hand.end_stroke()
   draw(newest_oak().sketch.marks.keys(), none)
   end_step()
 }
 
 pub fn step_back() {
+  claim never uses world.tend except [world.redraw]
+
   hand.end_stroke()
   var marks = newest_oak().sketch.marks
   if @history.undo(edit marks) { save(marks) }
 }
 
 pub fn step_forward() {
+  claim never uses world.tend except [world.redraw]
+
   hand.end_stroke()
   var marks = newest_oak().sketch.marks
   if @history.redo(edit marks) { save(marks) }

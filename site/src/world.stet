@@ -156,6 +156,7 @@ pub fn skip_to(day: Day) {
 
 fn pass_days_until(edit tree: Oak, day: Day, is_helped: Bool) {
   claim tree.day == day and identical(tree.holes, old tree.holes)
+  claim identical(tree.sketch, old tree.sketch)
   claim day_rules.only_goes_forward(old tree, tree)
 
   while tree.day != day {
