@@ -93,6 +93,8 @@ pub fn crop_for(width: Width, count: Size) -> List<Acorn> {
 
 // The acorns that the ripe picture needs, and that have been picked but aren't in the tree.
 pub fn missing_from(in_tree: [Acorn], holes: Tally, day: Day) -> List<Acorn> {
+  claim every acorn in result { acorn.picked <= day }
+
   var missing = Width.all.flat_map(width => crop_for(width, holes.of(width)))
   missing.retain(acorn => acorn.picked <= day)
   for acorn in in_tree {

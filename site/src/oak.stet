@@ -5,6 +5,9 @@ import ./calendar { Day, days_in_year, is_harvest, is_ripe }
 import ./day_rules { count_from_basket, count_in, count_of, has_arrived }
 import ./grid { Cell }
 import ./ground { Ground, Spot }
+import ./harvest_rules {
+  count_drops, count_dry, count_moves, count_pressed_dry, loosening, staying, with_housed,
+}
 
 pub type Picture = Map<Cell, Width>
 
@@ -203,6 +206,9 @@ pub fn Oak.pass_day(edit self) -> List<Move> {
   // Without the bird's help, no acorn is added.
   claim every move in result { move.from != :basket }
 
+  // The forecast rests on this.
+  claim if is_harvest(@day) { harvest_rules.moves_as_listed(old self, self, result) }
+
   loose = @dry_overnight()
   @rehouse_all(loose)
 }
@@ -214,6 +220,9 @@ pub fn Oak.pass_day_with_help(edit self) -> List<Move> {
   // Any picture comes right on the ripe days, however late it was drilled.
   claim if is_ripe(@day) { @is_whole() }
 
+  // The forecast rests on this.
+  claim if @day <= calendar.first_ripe_day { harvest_rules.goes_as_listed(old self, self, result) }
+
   var moves = @pass_day()
   if is_harvest(@day) { @press_from_basket(edit moves) }
 
@@ -221,14 +230,25 @@ pub fn Oak.pass_day_with_help(edit self) -> List<Move> {
 }
 
 fn Oak.press_from_basket(edit self, edit moves: List<Move>) {
+  proved require is_harvest(@day)
   claim @adds_to(old self)
   claim @adds_from_basket(old self, old moves, moves)
   claim if is_ripe(@day) {
     every cell, _ in @holes { @acorns.has(cell) }
   }
 
+  spec holes = Tally((old @holes).values())
+  claim if is_ripe(@day) {
+    count_dry(@acorns.values(), @day) == holes.gold + holes.russet + holes.brown
+  } else {
+    harvest_rules.is_stocked((old @acorns).values(), @acorns.values(), holes, @day)
+  }
+
   @stock(edit moves)
-  if is_ripe(@day) { @fill_gaps(edit moves) }
+  if is_ripe(@day) {
+    @fill_gaps(edit moves)
+    proof harvest_rules.counts_when_whole(self)
+  }
 }
 
 // Whether this is the oak `before` on the same day, with every acorn that it had still in place.
@@ -243,6 +263,10 @@ spec fn Oak.adds_to(self, before: Oak) -> Bool {
 // Whether all that it has gained since `before` is what the later moves bring from the basket.
 spec fn Oak.adds_from_basket(self, before: Oak, earlier: [Move], moves: [Move]) -> Bool {
   identical(@ground, before.ground)
+    and count_moves(moves) == count_moves(earlier)
+    and count_drops(moves) == count_drops(earlier)
+    and count_pressed_dry(moves, @day) - count_pressed_dry(earlier, @day)
+      == count_dry(@acorns.values(), @day) - count_dry(before.acorns.values(), @day)
     and every move in moves {
       earlier.has(move)
         or (move.from == :basket
@@ -286,6 +310,9 @@ fn Oak.dry_overnight(edit self) -> Map<Cell, Acorn> {
     count_in(acorn, @acorns) + count_in(acorn, result) == count_in(acorn, old @acorns)
   }
 
+  claim @acorns.values() == staying((old @acorns).values(), @day)
+  claim result.values() == loosening((old @acorns).values(), @day)
+
   tomorrow: Day = (@day + 1) % days_in_year
   var snug = Map<Cell, Acorn>(), loose = Map<Cell, Acorn>()
   for cell, acorn in @acorns {
@@ -295,6 +322,8 @@ fn Oak.dry_overnight(edit self) -> Map<Cell, Acorn> {
         == @acorns.values()[..snug.size + loose.size].count(other => other == counted)
     }
 
+    invariant snug.values() == staying(@acorns.values()[..snug.size + loose.size], tomorrow)
+    invariant loose.values() == loosening(@acorns.values()[..snug.size + loose.size], tomorrow)
     invariant every other: Cell {
       if _rest.has(other) { not snug.has(other) and not loose.has(other) }
     }
@@ -328,6 +357,13 @@ fn Oak.rehouse_all(edit self, loose: Map<Cell, Acorn>) -> List<Move> {
   }
 
   claim @ground.adds_to(old @ground) and @has_no_room_for_drops(old self)
+  claim if is_harvest(@day) and every _, acorn in loose { acorn.picked <= @day } {
+    @acorns.values()
+      == with_housed((old @acorns).values(), loose.values(), Tally(@holes.values()), @day)
+  }
+
+  claim count_moves(result) == @acorns.size - old @acorns.size
+    and count_moves(result) + count_drops(result) == loose.size
 
   freed = Set.of(loose.keys())
   var moves = List<Move>()
@@ -348,6 +384,18 @@ fn Oak.rehouse_all(edit self, loose: Map<Cell, Acorn>) -> List<Move> {
           + loose.values()[..moves.size].count(other => other == counted)
     }
 
+    invariant if is_harvest(@day) and every _, other in loose { other.picked <= @day } {
+      @acorns.values() == with_housed(
+        (old @acorns).values(),
+        loose.values()[..moves.size],
+        Tally(@holes.values()),
+        @day,
+      )
+    }
+
+    invariant count_moves(moves) == @acorns.size - old @acorns.size
+      and count_moves(moves) + count_drops(moves) == moves.size
+
     moves.push(Move { acorn, from: :hole(cell), to: @rehouse(acorn, cell, freed) })
   }
 
@@ -367,11 +415,21 @@ fn Oak.rehouse(edit self, acorn: Acorn, from: Cell, freed: Set<Cell>) -> Place {
 
 // An acorn that has no hole today goes on drying in the basket, and may fit one later.
 fn Oak.stock(edit self, edit moves: List<Move>) {
+  proved require is_harvest(@day)
   claim @adds_to(old self)
   claim @adds_from_basket(old self, old moves, moves)
+  claim harvest_rules.is_stocked(
+    (old @acorns).values(),
+    @acorns.values(),
+    Tally(@holes.values()),
+    @day,
+  )
 
   freed = Set.of(moves.filter_map(move => move.from.cell()))
-  for i, acorn in missing_from(@acorns.values(), Tally(@holes.values()), @day) {
+  missing = missing_from(@acorns.values(), Tally(@holes.values()), @day)
+  for i, acorn in missing {
+    invariant @acorns.values()
+      == with_housed((old @acorns).values(), missing[..i], Tally(@holes.values()), @day)
     invariant @adds_to(old self)
     invariant @adds_from_basket(old self, old moves, moves)
 
@@ -410,6 +468,14 @@ fn Oak.best_hole(self, acorn: Acorn, near: Cell, freed: Set<Cell>) -> Cell? {
     every cell, _ in @holes { not @has_room(cell, acorn) }
   }
 
+  claim if is_harvest(@day) and acorn.picked <= @day {
+    color = acorn.color(@day)
+    (result is not none)
+      == (harvest_rules.count_color(@acorns.values(), color, @day)
+        < Tally(@holes.values()).of(color))
+  }
+
+  proof harvest_rules.room_goes_by_count(self, acorn.color(@day))
   fitting = @holes.keys().filter(cell => @has_room(cell, acorn))
   fitting.min_by(cell => (not freed.has(cell), grid.distance_squared(cell, near)))
 }
