@@ -76,6 +76,7 @@ fn house(edit in_tree: List<Acorn>, waiting: [Acorn], holes: Tally, day: Day) ->
   size_before = in_tree.size
   var full = Width.all.map(width => in_tree.count(acorn => acorn.color(day) == width))
   for at, acorn in waiting {
+    // The acorns so far have been housed as the spec says, and `full` has kept count of them.
     invariant in_tree == with_housed(old in_tree, waiting[..at], holes, day)
     invariant full.size == 4
       and every width: Width { full[Int(width)] == count_color(in_tree, width, day) }
