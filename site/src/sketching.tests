@@ -1,4 +1,5 @@
 import json
+import random
 import test_tabs { BrowserTab, css, open_tab, wait }
 import ./helpers { by_color, click_at, drag, has_mark, marks, oak_on, open_chalking, open_with }
 import ./helpers { saved_oak, sketched, trunk, work_leftward }
@@ -173,4 +174,62 @@ test "a tab that missed another's chalking doesn't undo it" {
   tab.store(:local, "oak", json.encode(sketched(saved_oak(tab), [5])), is_heard: false)
   tab.click(each("Undo", "Redo"))
   expect open_steps(tab) == 0 and marks(tab) == [1, 1, 0, 0]
+}
+
+test "any run of strokes, wipes, Undo and Redo goes as a list of versions does, and harms nothing" {
+  set_time_limit(180s)
+  tree = oak_on(90, [:green, :green, :brown, :brown])
+  tab = open_chalking(tree)
+  for key in ["p", "left"] { tab.press_in(trunk, key) }
+
+  var rng = random.new(each(1, 2, 3)), aim: Cell = 236
+  var versions: List<Picture> = [Map()], at = 0
+  for _ in 0..100 {
+    var next = copy versions[at]
+    deed = rng.below(12)
+    match deed {
+      0..=4 => {
+        (arrow, step) = if aim == 236 { ("left", -1) } else { ("right", 1) }
+        for key in [["1", "2", "3", "4", "6"][deed], arrow, "enter"] { tab.press(key) }
+
+        aim += step
+        if deed < 4 { next[aim] = Width.all[deed] } else { _ = next.swap_remove(aim) }
+      }
+      5 => if not next.is_empty() {
+        tab.click("Wipe the sketch")
+        next = Map()
+
+        // The trunk lost its aim with the focus, and starts again from the middle.
+        tab.press_in(trunk, "left")
+        aim = 236
+      }
+      6 => tab.press("v")
+      7..=9 => tab.press("ctrl+z")
+      else => tab.press("ctrl+shift+z")
+    }
+
+    if next != versions[at] {
+      versions = versions[..at + 1] + [next]
+      at += 1
+    } else if deed >= 7 {
+      at = if deed <= 9 { max(at - 1, 0) } else { min(at + 1, versions.size - 1) }
+    }
+
+    now = saved_oak(tab)
+    expect now.sketch.marks == versions[at]
+    expect (tab.is_disabled("Undo"), tab.is_disabled("Redo")) == (at == 0, at == versions.size - 1)
+    expect (now.day, now.holes, now.acorns, now.ground)
+      == (90, tree.holes, tree.acorns, tree.ground)
+  }
+}
+
+test "chalk that couldn't be saved can be undone, and is saved once there's room" {
+  tab = open_chalking(oak_on(0, []))
+  tab.set_storage_full(true)
+  work_leftward(tab, 4)
+  tab.click("Undo")
+  tab.set_storage_full(false)
+  tab.click("Undo")
+  tab.reload()
+  expect marks(tab) == [2, 0, 0, 0]
 }

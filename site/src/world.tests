@@ -125,3 +125,17 @@ test "a crash that undoes any of the latest saves loses no picture that was dril
   tab.reload()
   for tree in made { expect has_picture(saved_oaks(tab), tree) }
 }
+
+test "a new sketch is kept if another tab saves over it in the same instant" {
+  set_time_limit(120s)
+  (chalker, other) = (open_in("first"), open_in("second"))
+  chalker.click("Chalk first")
+  act(chalker, :drill)
+  act(other, each(Deed.walk_to_bare, Deed.drill, Deed.skip))
+  (sketch, theirs) = (saved_oaks(chalker)[0].sketch, saved_oaks(other))
+  for key in ["grove", "oak"] { chalker.store(:local, key, other.stored(:local, key)) }
+
+  kept = saved_oaks(chalker)
+  expect sketch.marks.size == 1 and kept.any(tree => tree.sketch == sketch)
+  expect theirs.all(tree => kept.has(tree))
+}
