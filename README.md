@@ -35,8 +35,8 @@ And this is how it behaves:
 - "Chalk first" is off for a newcomer, and is then remembered for every oak and tab. It only decides what the four widths do, in the preview too. The marks show, and the other tools for them work, either way.
 - A mark replaces another, a hole takes none, and drilling a marked tile by hand removes its mark.
 - A drag, a press of Enter or a wipe is one step for Undo, unless it changed nothing. The last thousand are kept. A new step empties Redo. Any drilling, a walk, a reload or another tab's change to the sketch empties both.
-- The forecast shows while either switch is on. If acorns would drop or go in dry, it names the fewest extra holes that give each width as many as the next tighter one, whether or not the trunk has room for them.
-- "Drill the sketch" asks first. If the sketch has changed by the time of the yes, or the page is at another oak, even one that looks the same, nothing is drilled.
+- The forecast shows while either switch is on, and catches up as each stroke ends. If acorns would drop or go in dry, it names the fewest extra holes that give each width as many as the next tighter one, whether or not the trunk has room for them.
+- "Drill the sketch" asks first. If the sketch has changed by the time of the yes, or the page is at another oak, even one that looks the same, nothing is drilled. After a yes, each tile shows the bird's white cross until the bird gets there, as it does after a click.
 - A tab's calendar waits while its preview or one of its dialogs is up. Another tab that's playing goes on. Skipping ahead, drilling the sketch or a reload ends the preview, and a walk doesn't.
 - A sketch is saved with its oak, and an oak with only chalk is kept in the grove. A link carries holes only. Damaged chalk never costs an oak its holes.
 
@@ -57,6 +57,12 @@ These hold for every picture and every day. The ones in day_rules.stet are claim
 | A loose acorn goes to a tighter hole or drops below its own, and each move that's reported really happened. | `reports_its_moves` |
 | It only drops if every hole that it would fit is taken, and not by an acorn that the bird took from the basket that day. It then lies where it fell. | `drops_only_for_want_of_room`, `leaves_the_fallen_lying` |
 | On one day of the year, one to four fallen acorns become saplings where they lay, or none if none fell. No sapling is ever lost. | `sprouts_in_spring` |
+| No tile has both a mark and a hole. | `Oak` |
+| A stroke marks or rubs out just the tiles that it reaches, apart from holes. Changing the marks changes no hole, acorn, ground or date. | `Oak.marks_with`, `Oak.redraw` |
+| Drilling the sketch adds exactly the marks that were agreed to, each at its width, and leaves no chalk. No old hole, acorn, ground or date changes. It's refused, and changes nothing, just when the oak's id or marks aren't those agreed to, or it lacks a hole that it had then. | `Oak.drill_sketch` |
+| A day or a press leaves the sketch as it was, and a drill removes only the mark on its tile. | `all_hold`, `Oak.press`, `Oak.drill` |
+| The forecast for a number of holes of each width gives exactly the moves, drops and dry acorns that any oak with those holes reports from 1 September through 15 November, with the bird pressing. | `real_harvest` |
+| The extra holes are the fewest that give every width as many as the next tighter one. | `extra_holes` |
 | Putting a day's moves in chains leaves none out, and adds none. | `in_chains` |
 
 ### Proved of the page
@@ -64,16 +70,18 @@ These hold for every picture and every day. The ones in day_rules.stet are claim
 The claims at the top of app.stet cover every handler and task, including any that's added later.
 
 - The saved oak keeps every hole at its width, until a walk replaces it. Meanwhile its date never goes back, it never has fewer saplings, and no acorn leaves its hole unless the date moves on.
-- A walk only replaces an oak that has holes once that very oak has been saved in the grove.
+- A save that changes the sketch, and drills no hole, changes nothing else. Chalking, rubbing out, wiping, Undo and Redo only tend the oak through `world.redraw`, as sketching.stet claims. That this calls nothing but `Oak.redraw` is only tested.
+- A sketch is only drilled after a yes. That the question gave that sketch's number of holes is only tested.
+- A walk only replaces an oak that has holes or marks once that very oak has been saved in the grove.
 - An oak is only taken from the grove once it's been saved as the one on the page, or to take back a copy that the grove couldn't save.
-- Only seven small functions can write to storage: the four that those rules are about, the spare copy of the holes, and the switches for the sound and the bird's pressing.
+- Only eight small functions can write to storage: the four that those rules are about, the spare copy of the holes, and the switches for the sound, the chalk and the bird's pressing.
 
 ### Where the proofs stop
 
 - They don't say that a call ends, or that it never panics. Indexes and sums that the compiler can't prove safe are checked at run time.
 - The page's claims rest on Stet's experimental model of a page. They say what a handler may do, and a page that saved nothing would keep them too.
-- They're about the oaks that are handed to Stet's storage slots, and not the text that's stored. They wouldn't notice an extra write inside one of those seven functions, or a walk that took two identical oaks from the grove.
-- They're about one tab. A browser has no lock on its storage, so if two tabs save within a few milliseconds, one saves over the other. Holes last only as long as that storage does.
+- They're about the oaks that are handed to Stet's storage slots, and not the text that's stored. They wouldn't notice an extra write inside one of those eight functions, or a walk that took two identical oaks from the grove.
+- They're about one tab. A browser has no lock on its storage, so if two tabs save within a few milliseconds, one saves over the other. Holes last only as long as that storage does. Chalk has no spare copy, so such a race or a crash can cost the latest strokes.
 
 ### Only tested
 
@@ -86,7 +94,11 @@ The claims at the top of app.stet cover every handler and task, including any th
 - That an oak comes back from a reload as it was, and that a walk arrives at the oak that was chosen. If storage is full, an oak that can't be kept isn't left, and a walk that's only half saved leaves a spare copy in the grove.
 - That two tabs lose no picture between them, even if one has missed what the other saved. All tabs stand at the same oak, so the later walk wins. A tab that chooses an oak which has since changed is asked to look again.
 - That a missing picture is put back in the grove, unless another oak has all its holes. An open tab does so for an oak that another has saved over. After a crash or damage, a spare copy of each oak that's been drilled brings back just its holes.
-- That a damaged oak is left out of the grove, and the others are kept. A grove that can't be read at all gives way to the sunflower, and the page's own oak to the owl. The person is warned, and the next save sets the damaged text aside, under grove.replaced, grove.unread or oak.unread.
+- That a damaged oak is left out of the grove, and the others are kept. A grove in which no oak can be found gives way to the sunflower, and the page's own oak to the owl. The person is warned, and the next save sets the damaged text aside, under grove.replaced, grove.unread or oak.unread.
+- That damaged chalk costs an oak nothing else, on the page or in the grove, even if its text is no longer JSON. If it still is, the marks that can be read are kept. The person is warned.
+- Undo and Redo, the preview, the calendar's waiting, and that a sketch comes back from a reload or a walk and shows in every tab.
+- That the page gives the forecast its holes and marks together, and shows what it says.
+- That two oaks get different ids, and that a drilled sketch has its spare copy.
 - That nothing is drilled by a pinch, by the second half of a double click that closed a dialog or a toast, or by a pointer that a context menu has taken.
 - That the page asks for a rattle on each day that an acorn loosens, and for its other sounds.
 - The pointer, touch, keys, switches, links and layout.
@@ -99,10 +111,10 @@ It's all in site/src, with each file's tests and styles beside it.
 
 | Part | Files |
 |-|-|
-| The rules | oak, day_rules, acorn, ground, calendar, grid |
-| Other plain functions | woodpecker, chains, news, pattern, starters, stage, tiles, limbs |
-| State | world, hand, keys, grove, backup, sharing, sound, speaker |
-| The scene | scenery, mosaic, undergrowth, bustle, trunk, acorn_art, bird_art |
-| The page and its controls | app, toolbox, almanac, year_wheel, menu, grove_dialog, help_dialog |
+| The rules | oak, day_rules, forecast, harvest_rules, acorn, ground, calendar, grid |
+| Other plain functions | woodpecker, chains, news, pattern, salvage, starters, stage, tiles, limbs |
+| State | world, hand, sketching, consent, dialogs, keys, grove, backup, sharing, sound, speaker |
+| The scene | scenery, mosaic, preview, undergrowth, bustle, trunk, acorn_art, chalk_art, bird_art |
+| The page and its controls | app, toolbox, sketchpad, almanac, year_wheel, menu, grove_dialog, help_dialog |
 
-It uses Stet's look, icons, dialog, toasts, tooltips and shortcuts. It leaves out extra/zoomable, which pans on a drag where this page has to drill, and extra/undo, since holes never close.
+It uses Stet's look, icons, dialog, toasts, tooltips, shortcuts and extra/undo. It leaves out extra/zoomable, which pans on a drag where this page has to drill.
