@@ -132,7 +132,7 @@ test "a double click that closes a dialog doesn't drill, though a later click th
 
   // At this size, each of those buttons lies over a cell.
   tab = open_with(oak_on(100, []))
-  tab.resize(1600, 1200)
+  tab.resize(1800, 1400)
   tab.click(dialog)
   tab.double_click(css(button))
   expect holes_made(tab) == 0

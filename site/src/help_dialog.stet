@@ -6,7 +6,7 @@ import ./keys
 import ./stage { Point }
 
 pub view HelpDialog(on.close) {
-  <dialog.Dialog aria-label="How it works" on.close={on.close()}>
+  <dialog.Dialog class="help" aria-label="How it works" on.close={on.close()}>
     <h2 tabindex="-1" autofocus>"How it works"</h2>
     <svg viewBox="0 0 400 36" role="img" aria-label="An acorn shrinking, week by week">
       for week in 0..12 {
@@ -45,7 +45,7 @@ pub view HelpDialog(on.close) {
       "Tab reaches every button and switch. On the trunk, the arrow keys aim and Enter uses the tool. "
       "These keys work anywhere:"
     </p>
-    <shortcuts.Sheet commands={keys.commands}/>
+    <shortcuts.Sheet class="keys" commands={keys.commands}/>
     <footer><button class="primary" on.click={on.close()}>"Back to the oak"</button></footer>
   </dialog.Dialog>
 }
