@@ -16,11 +16,27 @@ You arrive in mid-October, at an owl that's half filled.
 - **Sketch.** Turn on "Chalk first" to draw in marks that can be rubbed out and undone. "See it ripe" and the forecast show how they'd turn out, and "Drill the sketch" makes them holes.
 - **Press in acorns.** Fresh ones only fit the widest holes. The bird presses in any others that the picture needs. If there are too few wide holes for that, or a hole was drilled late, it uses acorns that have been drying in the basket. Turn off "The bird presses too" to time them all yourself. It stays off, for every oak and tab, until you turn it on.
 - **Watch.** The picture is right from 15 to 19 November, thins through the winter, and leaves sprouts on 21 March. You can pause, hurry or skip ahead.
+- **Go to a date.** Click or tap a tile of the year wheel, or Tab to the wheel and use the left and right arrows and Enter. The oak goes on to that date, and pauses there.
 - **Another oak** leads to a sunflower, or to bare bark for a picture of your own. Your oaks are kept in the browser, and the link button copies a picture for a friend.
 
 The ⓘ button lists the keys.
 
 ## The rules
+
+### The year wheel
+
+These must always hold:
+
+- The oak at a chosen date is just the one that playing on to that date would have given: the same holes, chalk, acorns, ground and saplings.
+- Lighting a tile without choosing it changes nothing in the oak.
+
+And this is how it behaves:
+
+- A tile stands for the first of its five days, and the whole star for 15 November. Anywhere else on the ring or the letters counts for the nearest tile. The middle and the corners do nothing.
+- Time never goes back, so a date that has passed leads to next year's. That includes today's own tile, unless today is its first day, when choosing it only pauses. The words for a lit tile give the year as well as the date.
+- Choosing a tile pauses, ends the preview and leaves the bird nothing to act out. Undo and Redo keep their steps.
+- The pointer or the keys light one tile, whichever was used last. Only Tab gives the wheel the focus, and the tile that it lights stays lit as the days pass.
+- A swipe chooses nothing. Nor does a press that begins or ends off the ring, or the second half of a double click, even one that closed a dialog or a toast.
 
 ### Chalk
 
@@ -37,7 +53,7 @@ And this is how it behaves:
 - A drag, a press of Enter or a wipe is one step for Undo, unless it changed nothing. The last thousand are kept. A new step empties Redo. Any drilling, a walk, a reload or another tab's change to the sketch empties both.
 - The forecast shows while either switch is on, and catches up as each stroke ends. If acorns would drop or go in dry, it names the fewest extra holes that give each width as many as the next tighter one, whether or not the trunk has room for them.
 - "Drill the sketch" asks first. If the sketch has changed by the time of the yes, or the page is at another oak, even one that looks the same, nothing is drilled. After a yes, each tile shows the bird's white cross until the bird gets there, as it does after a click.
-- A tab's calendar waits while its preview or one of its dialogs is up. Another tab that's playing goes on. Skipping ahead, drilling the sketch or a reload ends the preview, and a walk doesn't.
+- A tab's calendar waits while its preview or one of its dialogs is up. Another tab that's playing goes on. Skipping ahead, going to a date, drilling the sketch or a reload ends the preview, and a walk doesn't.
 - A sketch is saved with its oak, and an oak with only chalk is kept in the grove. A link carries holes only. Damaged chalk never costs an oak its holes.
 
 ### Proved of an oak
