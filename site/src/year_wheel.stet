@@ -1,11 +1,7 @@
 // The year as a ring of tiles, with a hand that points to today.
-import math { tau }
 import ./acorn { Acorn }
 import ./calendar { Day, Month, date_of, days_in_year, is_harvest, is_ripe, month_of }
-import ./stage { Point }
-
-// At five days to a tile, the ripe days have exactly one.
-const days_per_tile = 5
+import ./dial { days_per_tile }
 
 fn degrees_at(day: F64) -> F64 { (day * 360.0 / F64(days_in_year)).round_to(1) }
 
@@ -36,8 +32,7 @@ view Tile(first: Day) {
 }
 
 view Initial(month: Month) {
-  angle = F64(month.first_day + 15) / F64(days_in_year) * tau
-  at = Point(angle.sin(), -angle.cos()) * 92.0
+  at = dial.point_at(F64(month.first_day + 15), 92)
 
   // The star for the ripe days stands in for November's.
   if month != :november {
