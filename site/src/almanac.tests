@@ -1,10 +1,8 @@
-import test_tabs { BrowserTab, becomes_true, css, open_tab, wait }
+import test_tabs { becomes_true, css, open_tab, wait }
 import ./calendar
-import ./helpers { by_color, oak_on, open_with }
+import ./helpers { by_color, date, oak_on, open_with }
 
 with test_tabs
-
-fn date(tab: BrowserTab) -> Text { tab.texts(css(".date, .year")).join(", ") }
 
 test "the owl ripens, falls, sprouts, and ripens again the next year" {
   set_time_limit(120s)

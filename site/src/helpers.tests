@@ -32,6 +32,8 @@ pub fn has_acorn(tab: BrowserTab, selector: Str, x: Int, y: Int) -> Bool {
   tab.count(css("{selector}[transform^='translate({x} {y})']")) == 1
 }
 
+pub fn date(tab: BrowserTab) -> Text { tab.texts(css(".date, .year")).join(", ") }
+
 pub const trunk = "The oak's trunk"
 
 pub fn click_at(tab: BrowserTab, x: F64, y: F64) {

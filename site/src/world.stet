@@ -154,6 +154,12 @@ pub fn skip_to(day: Day) {
   catch_up()
 }
 
+// Unlike a skip, this leaves the calendar paused.
+pub fn stop_at(day: Day) {
+  skip_to(day)
+  @is_playing = false
+}
+
 fn pass_days_until(edit tree: Oak, day: Day, is_helped: Bool) {
   claim tree.day == day and identical(tree.holes, old tree.holes)
   claim identical(tree.sketch, old tree.sketch)

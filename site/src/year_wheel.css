@@ -1,7 +1,7 @@
 .wheel { display: grid; place-items: center; justify-self: center; width: min(13.5rem, 27dvh); min-width: 11.5rem }
 .wheel > * { grid-area: 1 / 1; margin: 0 }
 
-svg { width: 100% }
+.dial { width: 100%; user-select: none; -webkit-tap-highlight-color: transparent }
 text { fill: var(--soft-ink); font-size: 10px; text-anchor: middle; dominant-baseline: central }
 p { display: grid; text-align: center; line-height: 1.25 }
 

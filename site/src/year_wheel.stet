@@ -1,13 +1,37 @@
-// The year as a ring of tiles, with a hand that points to today.
+// The year as a ring of tiles, with a hand that points to today. Choosing a tile goes to its date.
 import ./acorn { Acorn }
 import ./calendar { Day, Month, date_of, days_in_year, is_harvest, is_ripe, month_of }
-import ./dial { days_per_tile }
+import ./dial { days_per_tile, first_day_of }
+import ./hand
+import ./stage { Point }
 
 fn degrees_at(day: F64) -> F64 { (day * 360.0 / F64(days_in_year)).round_to(1) }
 
-pub view YearWheel(day: Day, year: Int) {
+fn tile_at(event: PointerEvent) -> dial.Tile? {
+  from_middle = Point(event.x / event.width - 0.5, event.y / event.height - 0.5)
+  dial.tile_under(from_middle * 2.0 * dial.outer_radius)
+}
+
+pub view YearWheel(day: Day, year: Int, on.choose: Day) {
+  // A click's own position is rounded to whole pixels, which could put it on the next tile.
+  var pressed: dial.Tile? = none
+
+  // The second half of a double click could slip back by a tile, and so go on by a year.
+  fn click(event: PointerEvent) {
+    tile = @pressed.take() else return
+    if event.click_count > 1 or hand.wait_out_double_click.running { return }
+    on.choose(first_day_of(tile))
+  }
+
   <div class="wheel">
-    <svg viewBox="-100 -100 200 200" aria-hidden="true">
+    <svg
+      class="dial"
+      viewBox="-100 -100 200 200"
+      aria-hidden="true"
+      on.pointerdown={@pressed = tile_at(event)}
+      on.pointerup={if @pressed is not none { @pressed = tile_at(event) }}
+      on.click={click(event)}
+    >
       for first in 0..days_in_year by days_per_tile { <Tile first={first}/> }
       for month in Month.all { <Initial month={month}/> }
       <path class="hand" d="M0-66l6 10h-12z" transform="rotate({degrees_at(F64(day) + 0.5)})"/>

@@ -1,0 +1,170 @@
+import test_tabs { BrowserTab, becomes_true, css, wait }
+import ./helpers { by_color, click_at, date, has_acorn, marks, oak_on, open_with, saved_oak }
+import ./starters
+
+with test_tabs
+
+const wheel = css(".dial")
+
+// A newcomer's owl, paused on 15 October.
+fn open_owl() -> BrowserTab {
+  tab = open_with(starters.first_oak())
+  tab.click("Pause")
+  tab
+}
+
+// The middle of the tile that stands for this date.
+fn place_of(date: Str) -> Point {
+  first = List.filled_by(73, tile => tile * 5).first_where(day => date_of(day) == date)
+  dial.point_at(F64(first else panic("no tile stands for that date")) + 2.5, 75)
+}
+
+fn point_at(tab: BrowserTab, at: Point) { tab.point_at(wheel, at.x, at.y) }
+
+fn click(tab: BrowserTab, at: Point) {
+  point_at(tab, at)
+  tab.pointer_down()
+  tab.pointer_up()
+}
+
+const star = Point(89.9, -21.7)
+
+test "a click on a tile or the star takes the owl to that date" {
+  set_time_limit(120s)
+  tab = open_owl()
+  click(tab, place_of("31 October"))
+  expect date(tab) == "31 October, Year 1" and by_color(tab, ".set .acorn") == [81, 71, 40, 1]
+  click(tab, star)
+  expect date(tab) == "15 November, Year 1" and tab.count(css(".set .acorn")) == 291
+  expect tab.has_text(css(".news"), "has come right")
+}
+
+test "a playing owl pauses at the date, and a reload finds the same oak" {
+  set_time_limit(120s)
+  tab = open_owl()
+  tab.click("Play")
+  click(tab, place_of("30 November"))
+  expect tab.count(css(".set .acorn")) == 225 and tab.count(css(".fallen .acorn")) == 66
+  wait(1m)
+  expect date(tab) == "30 November, Year 1" and tab.is_visible("Play")
+  click(tab, place_of("25 March"))
+  expect tab.count(css(".set .acorn")) == 0 and tab.is_visible("4 fallen acorns have sprouted.")
+  found = saved_oak(tab)
+  tab.reload()
+  expect date(tab) == "25 March, Year 1" and saved_oak(tab) == found
+  expect tab.count(css(".sapling")) == 4 and tab.count(css(".fallen .acorn")) == 287
+}
+
+test "an acorn that was pressed by hand moves and drops on the way, and the bird adds none" {
+  set_time_limit(120s)
+  tab = open_with(oak_on(0, []))
+  tab.click("The bird presses too")
+  for (tool, x) in [("1", 60.0), ("2", 90.0), ("5", 60.0)] {
+    tab.press(tool)
+    click_at(tab, x, 190)
+  }
+
+  click(tab, place_of("21 September"))
+  expect has_acorn(tab, ".set .gold", 90, 190) and tab.count(css(".set .acorn")) == 1
+  click(tab, place_of("11 October"))
+  expect tab.count(css(".set .acorn")) == 0 and tab.count(css(".fallen .acorn")) == 1
+}
+
+test "going to a date ends the preview, and keeps the chalk and its Undo" {
+  set_time_limit(120s)
+  tab = open_owl()
+  tab.click("Chalk first")
+  for x in [60.0, 90.0] { click_at(tab, x, 190) }
+
+  tab.click("See it ripe")
+  click(tab, star)
+  expect not tab.is_checked("See it ripe") and tab.count(css(".preview .acorn")) == 0
+  expect tab.count(css(".set .acorn")) == 291 and marks(tab) == [2, 0, 0, 0]
+  tab.click("Undo")
+  expect marks(tab) == [1, 0, 0, 0] and date(tab) == "15 November, Year 1"
+}
+
+test "going to a date in the middle of a move leaves the bird nothing to act out" {
+  tab = open_with(oak_on(19, [:green, :green, :gold, :brown, :brown]))
+  busy = css(".airborne .acorn, .rattling")
+  expect becomes_true(3s, () => tab.count(busy) > 0)
+  click(tab, star)
+  always(() => tab.count(busy) == 0 and tab.count(css(".set .acorn")) == 5, () => wait(3s))
+}
+
+test "a date that has passed is next year's, and today's only pauses" {
+  (today, tile, found) = each(
+    (44, "1 October", "1 October, Year 2"),
+    (44, "11 October", "11 October, Year 2"),
+    (40, "11 October", "11 October, Year 1"),
+    (364, "1 September", "1 September, Year 2"),
+  )
+
+  tab = open_with(oak_on(today, [:green]))
+  click(tab, place_of(tile))
+  expect date(tab) == found and tab.is_visible("Play")
+}
+
+test "a month's letter counts for the tile beside it" {
+  tab = open_with(oak_on(0, []))
+  tab.click(css(".dial text", text: "D"))
+  expect date(tab) == "15 December, Year 1"
+}
+
+test "the middle does nothing, and on a phone a swipe only scrolls where a tap chooses" {
+  set_time_limit(120s)
+  tab = open_owl()
+  tab.click(css(".date"))
+  for at in [Point(0, 50), Point(-90, 90)] { click(tab, at) }
+
+  tab.resize(390, 500)
+  at = place_of("25 March")
+  tab.finger_down(wheel, at.x, at.y)
+  top = tab.bounding_box(wheel).y
+  tab.finger_move(wheel, at.x, at.y - 140.0)
+  tab.finger_up()
+  wait(1s)
+  expect date(tab) == "15 October, Year 1" and tab.bounding_box(wheel).y < top
+  tab.finger_down(wheel, at.x, at.y)
+  tab.finger_up()
+  expect date(tab) == "25 March, Year 1"
+}
+
+test "a press that begins or ends off the ring chooses nothing, and nor does a right click" {
+  tab = open_with(oak_on(0, []))
+  for (from, to) in [(Point(0, 50), star), (star, Point(0, 50)), (star, Point(130, 0))] {
+    point_at(tab, from)
+    tab.pointer_down()
+    point_at(tab, to)
+    tab.pointer_up()
+  }
+
+  point_at(tab, star)
+  tab.right_click(wheel)
+  expect date(tab) == "1 September, Year 1"
+}
+
+test "the second half of a double click that closed a dialog chooses nothing" {
+  tab = open_with(oak_on(0, []))
+  tab.click("Help")
+  tab.click("Back to the oak")
+  click(tab, star)
+  expect date(tab) == "1 September, Year 1"
+  wait(1s)
+  click(tab, star)
+  expect date(tab) == "15 November, Year 1"
+}
+
+test "the second half of a double click chooses nothing, even if it lands on another tile" {
+  tab = open_with(oak_on(0, []))
+
+  // In one column, the wheel moves up as the preview's forecast goes.
+  tab.resize(390, 1600)
+  tab.click("See it ripe")
+  point_at(tab, place_of("21 October"))
+  tab.double_click(wheel)
+  expect date(tab) == "21 October, Year 1"
+  tab.pointer_down()
+  tab.pointer_up()
+  expect date(tab) != "21 October, Year 1"
+}
