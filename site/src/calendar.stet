@@ -35,6 +35,11 @@ pub fn date_of(day: Day) -> Text {
   "{day - month.first_day + 1} {month.title}"
 }
 
+// Time never goes back, so a day that has passed comes next in the following year.
+pub fn year_of_next(day: Day, today: Day, this_year: Int) -> Int {
+  if day < today { this_year + 1 } else { this_year }
+}
+
 pub fn is_ripe(day: Day) -> Bool { first_ripe_day <= day <= last_ripe_day }
 
 // The basket stands under the oak until the ripe days are over.

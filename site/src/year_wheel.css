@@ -1,4 +1,4 @@
-.wheel { display: grid; place-items: center; justify-self: center; width: min(13.5rem, 27dvh); min-width: 11.5rem }
+.wheel { display: grid; place-items: center; justify-self: center; grid-template-columns: 100%; width: min(13.5rem, 27dvh); min-width: 11.5rem }
 .wheel > * { grid-area: 1 / 1; margin: 0 }
 
 .dial { width: 100%; user-select: none; -webkit-tap-highlight-color: transparent }
@@ -8,6 +8,11 @@ p { display: grid; text-align: center; line-height: 1.25 }
 .date { font: 600 1rem var(--font-heading) }
 .year { color: var(--soft-ink) }
 
+.wheel > .destination { grid-row: 2; color: var(--soft-ink); font-size: 0.82rem; white-space: nowrap }
+.wheel > .named { color: var(--primary); font-weight: 600 }
+
+.pointed { cursor: pointer }
+.lit { fill: #fff7; stroke: #2b1d10; stroke-width: 1.5; stroke-linejoin: round }
 .hand { fill: #2b1d10 }
 .ripe { fill: #dc2428 }
 .green { fill: var(--green) }

@@ -1,11 +1,13 @@
 // The year as a ring of tiles, with a hand that points to today. Choosing a tile goes to its date.
 import ./acorn { Acorn }
-import ./calendar { Day, Month, date_of, days_in_year, is_harvest, is_ripe, month_of }
+import ./calendar { Day, Month, date_of, days_in_year, is_harvest, is_ripe, month_of, year_of_next }
 import ./dial { days_per_tile, first_day_of }
 import ./hand
 import ./stage { Point }
 
 fn degrees_at(day: F64) -> F64 { (day * 360.0 / F64(days_in_year)).round_to(1) }
+
+fn degrees_of_tile(first: Day) -> F64 { degrees_at(F64(first) + F64(days_per_tile) / 2.0) }
 
 fn tile_at(event: PointerEvent) -> dial.Tile? {
   from_middle = Point(event.x / event.width - 0.5, event.y / event.height - 0.5)
@@ -13,8 +15,15 @@ fn tile_at(event: PointerEvent) -> dial.Tile? {
 }
 
 pub view YearWheel(day: Day, year: Int, on.choose: Day) {
+  var pointed: dial.Tile? = none
+
   // A click's own position is rounded to whole pixels, which could put it on the next tile.
   var pressed: dial.Tile? = none
+
+  live destination = @pointed.map(tile => {
+    first = first_day_of(tile)
+    "{date_of(first)}, year {year_of_next(first, day, year)}"
+  })
 
   // The second half of a double click could slip back by a tile, and so go on by a year.
   fn click(event: PointerEvent) {
@@ -26,8 +35,11 @@ pub view YearWheel(day: Day, year: Int, on.choose: Day) {
   <div class="wheel">
     <svg
       class="dial"
+      class.pointed={@pointed is not none}
       viewBox="-100 -100 200 200"
       aria-hidden="true"
+      on.pointermove={@pointed = tile_at(event)}
+      on.pointerleave={@pointed = none}
       on.pointerdown={@pressed = tile_at(event)}
       on.pointerup={if @pressed is not none { @pressed = tile_at(event) }}
       on.click={click(event)}
@@ -35,14 +47,18 @@ pub view YearWheel(day: Day, year: Int, on.choose: Day) {
       for first in 0..days_in_year by days_per_tile { <Tile first={first}/> }
       for month in Month.all { <Initial month={month}/> }
       <path class="hand" d="M0-66l6 10h-12z" transform="rotate({degrees_at(F64(day) + 0.5)})"/>
+      if @pointed is some(tile) { <Light first={first_day_of(tile)}/> }
     </svg>
     <p><b class="date">{date_of(day)}</b><small class="year">"Year {year}"</small></p>
+    <p class="destination" class.named={@destination is not none}>
+      if @destination is some(words) { "Go to {words}" } else { "Pick a date on the wheel." }
+    </p>
   </div>
 }
 
 // Autumn's tiles have the colors that the year's first acorn goes through.
 view Tile(first: Day) {
-  <g transform="rotate({degrees_at(F64(first) + F64(days_per_tile) / 2.0)})">
+  <g transform="rotate({degrees_of_tile(first)})">
     if is_ripe(first) {
       <path class="ripe" d="M-3-83h6l-.5 15h-5zM0-100l2 5.5 5.5 2-5.5 2-2 5.5-2-5.5-5.5-2 5.5-2z"/>
     } else {
@@ -53,6 +69,10 @@ view Tile(first: Day) {
       />
     }
   </g>
+}
+
+view Light(first: Day) {
+  <path class="lit" d="M-4-86h8l-1 21h-6z" transform="rotate({degrees_of_tile(first)})"/>
 }
 
 view Initial(month: Month) {

@@ -29,9 +29,14 @@ fn click(tab: BrowserTab, at: Point) {
 
 const star = Point(89.9, -21.7)
 
-test "a click on a tile or the star takes the owl to that date" {
+fn words(tab: BrowserTab) -> Text { tab.texts(css(".destination")).join("") }
+
+test "pointing at a tile names its date, and a click on it or the star takes the owl there" {
   set_time_limit(120s)
   tab = open_owl()
+  point_at(tab, place_of("31 October"))
+  expect words(tab) == "Go to 31 October, year 1" and date(tab) == "15 October, Year 1"
+  expect tab.attribute(css(".lit"), "transform") == "rotate(61.6)"
   click(tab, place_of("31 October"))
   expect date(tab) == "31 October, Year 1" and by_color(tab, ".set .acorn") == [81, 71, 40, 1]
   click(tab, star)
@@ -101,6 +106,8 @@ test "a date that has passed is next year's, and today's only pauses" {
   )
 
   tab = open_with(oak_on(today, [:green]))
+  point_at(tab, place_of(tile))
+  expect words(tab) == "Go to {found.replace("Year", "year")}"
   click(tab, place_of(tile))
   expect date(tab) == found and tab.is_visible("Play")
 }
@@ -125,6 +132,7 @@ test "the middle does nothing, and on a phone a swipe only scrolls where a tap c
   tab.finger_up()
   wait(1s)
   expect date(tab) == "15 October, Year 1" and tab.bounding_box(wheel).y < top
+  expect tab.count(css(".lit")) == 0
   tab.finger_down(wheel, at.x, at.y)
   tab.finger_up()
   expect date(tab) == "25 March, Year 1"
@@ -167,4 +175,27 @@ test "the second half of a double click chooses nothing, even if it lands on ano
   tab.pointer_down()
   tab.pointer_up()
   expect date(tab) != "21 October, Year 1"
+}
+
+test "the light goes out in the middle and off the wheel, and has changed nothing" {
+  tab = open_with(oak_on(44, [:green, :gold]))
+  tab.click("Pause")
+  (before, box) = (saved_oak(tab), tab.bounding_box(wheel))
+  for target in [wheel, css(".date"), css(".news")] {
+    point_at(tab, place_of("26 September"))
+    expect tab.count(css(".lit")) == 1 and tab.bounding_box(wheel) == box
+    if target == wheel { point_at(tab, Point(0, 50)) } else { tab.hover(target) }
+    expect tab.count(css(".lit")) == 0 and words(tab) == "Pick a date on the wheel."
+  }
+
+  expect saved_oak(tab) == before
+}
+
+test "the calendar goes on under the pointer, and the words keep up with it" {
+  tab = open_with(oak_on(44, [:green]))
+  point_at(tab, place_of("21 October"))
+  expect becomes_true(10s, () => date(tab) == "21 October, Year 1")
+  expect words(tab) == "Go to 21 October, year 1"
+  expect becomes_true(10s, () => date(tab) == "22 October, Year 1")
+  expect words(tab) == "Go to 21 October, year 2"
 }
