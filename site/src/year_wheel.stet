@@ -1,7 +1,8 @@
 // The year as a ring of tiles, with a hand that points to today. Choosing a tile goes to its date.
+import widgets/list_keys
 import ./acorn { Acorn }
 import ./calendar { Day, Month, date_of, days_in_year, is_harvest, is_ripe, month_of, year_of_next }
-import ./dial { days_per_tile, first_day_of }
+import ./dial { days_per_tile, first_day_of, tile_count, tile_of }
 import ./hand
 import ./stage { Point }
 
@@ -15,44 +16,72 @@ fn tile_at(event: PointerEvent) -> dial.Tile? {
 }
 
 pub view YearWheel(day: Day, year: Int, on.choose: Day) {
+  // The pointer's tile is lit in place of the keys', until it leaves or they're used again.
   var pointed: dial.Tile? = none
+  var keyed: dial.Tile? = none
+  live lit = if @pointed is none { @keyed } else { @pointed }
 
   // A click's own position is rounded to whole pixels, which could put it on the next tile.
   var pressed: dial.Tile? = none
 
-  live destination = @pointed.map(tile => {
-    first = first_day_of(tile)
-    "{date_of(first)}, year {year_of_next(first, day, year)}"
-  })
+  live tile = @lit else tile_of(day)
+  live first_day = first_day_of(@tile)
+  live destination = "{date_of(@first_day)}, year {year_of_next(@first_day, day, year)}"
+
+  fn light(tile: dial.Tile) {
+    @keyed = tile
+    @pointed = none
+  }
+
+  fn step(move: list_keys.Move) {
+    if list_keys.item_after(move, @tile, tile_count, :wrap, _ => true) is some(next) { light(next) }
+  }
 
   // The second half of a double click could slip back by a tile, and so go on by a year.
   fn click(event: PointerEvent) {
-    tile = @pressed.take() else return
+    chosen = @pressed.take() else return
     if event.click_count > 1 or hand.wait_out_double_click.running { return }
-    on.choose(first_day_of(tile))
+    on.choose(first_day_of(chosen))
   }
 
   <div class="wheel">
+    // A click doesn't give it the focus, or one in the middle would light today's tile.
     <svg
       class="dial"
       class.pointed={@pointed is not none}
       viewBox="-100 -100 200 200"
-      aria-hidden="true"
+      role="slider"
+      aria-label="Go to a date"
+      aria-describedby="wheel-keys"
+      aria-valuemin="0"
+      aria-valuemax={tile_count - 1}
+      aria-valuenow={@tile}
+      aria-valuetext={@destination}
+      tabindex="0"
       on.pointermove={@pointed = tile_at(event)}
       on.pointerleave={@pointed = none}
       on.pointerdown={@pressed = tile_at(event)}
       on.pointerup={if @pressed is not none { @pressed = tile_at(event) }}
+      on.mousedown={event.prevent_default()}
       on.click={click(event)}
+      on.focus={light(tile_of(day))}
+      on.blur={@keyed = none}
+      on.keydown.left.prevent={step(:previous)}
+      on.keydown.right.prevent={step(:next)}
+      on.keydown.enter.prevent={on.choose(@first_day)}
     >
       for first in 0..days_in_year by days_per_tile { <Tile first={first}/> }
-      for month in Month.all { <Initial month={month}/> }
+      <g aria-hidden="true">
+        for month in Month.all { <Initial month={month}/> }
+      </g>
       <path class="hand" d="M0-66l6 10h-12z" transform="rotate({degrees_at(F64(day) + 0.5)})"/>
-      if @pointed is some(tile) { <Light first={first_day_of(tile)}/> }
+      if @lit is not none { <Light first={@first_day}/> }
     </svg>
     <p><b class="date">{date_of(day)}</b><small class="year">"Year {year}"</small></p>
-    <p class="destination" class.named={@destination is not none}>
-      if @destination is some(words) { "Go to {words}" } else { "Pick a date on the wheel." }
+    <p class="destination" class.named={@lit is not none}>
+      if @lit is none { "Pick a date on the wheel." } else { "Go to {@destination}" }
     </p>
+    <p id="wheel-keys" class="sr-only">"Pick with the left and right arrows, and go with Enter."</p>
   </div>
 }
 

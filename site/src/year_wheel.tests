@@ -4,7 +4,7 @@ import ./starters
 
 with test_tabs
 
-const wheel = css(".dial")
+const wheel = "Go to a date"
 
 // A newcomer's owl, paused on 15 October.
 fn open_owl() -> BrowserTab {
@@ -198,4 +198,62 @@ test "the calendar goes on under the pointer, and the words keep up with it" {
   expect words(tab) == "Go to 21 October, year 1"
   expect becomes_true(10s, () => date(tab) == "22 October, Year 1")
   expect words(tab) == "Go to 21 October, year 2"
+}
+
+fn tab_to_wheel(tab: BrowserTab) { tab.press_in(css(".transport > button"), "shift+tab") }
+
+fn spoken(tab: BrowserTab) -> Text? { tab.attribute(wheel, "aria-valuetext") }
+
+test "Tab lights today's tile, the arrows light the next, and Enter goes there" {
+  set_time_limit(120s)
+  tab = open_owl()
+  tab.press_in("See it ripe", "tab")
+  expect tab.is_focused(wheel) and tab.attribute(css(".lit"), "transform") == "rotate(41.9)"
+  expect words(tab) == "Go to 11 October, year 2" and spoken(tab) == "11 October, year 2"
+  for key in ["right", "right", "right", "left"] { tab.press(key) }
+
+  expect words(tab) == "Go to 21 October, year 1" and spoken(tab) == "21 October, year 1"
+  expect date(tab) == "15 October, Year 1" and saved_oak(tab) == starters.first_oak()
+  tab.press("enter")
+  expect date(tab) == "21 October, Year 1" and by_color(tab, ".set .acorn") == [78, 60, 27, 0]
+  tab.press("tab")
+  expect tab.is_focused("Play") and tab.count(css(".lit")) == 0
+}
+
+test "the arrows go all the way round in both directions, and change nothing" {
+  set_time_limit(120s)
+  tab = open_with(oak_on(100, [:green]))
+  tab.click("Pause")
+  before = saved_oak(tab)
+  tab_to_wheel(tab)
+  (key, days) = each(("right", 5), ("left", 360))
+  for presses in 1..=73 {
+    tab.press(key)
+    day = (100 + presses * days) % 365
+    expect spoken(tab) == "{date_of(day)}, year {if day >= 100 { 1 } else { 2 }}"
+  }
+
+  expect saved_oak(tab) == before
+}
+
+test "the pointer or the keys light one tile, whichever was used last" {
+  tab = open_with(oak_on(0, []))
+  point_at(tab, star)
+  tab_to_wheel(tab)
+  expect words(tab) == "Go to 1 September, year 1"
+  point_at(tab, place_of("25 March"))
+  expect words(tab) == "Go to 25 March, year 1" and tab.count(css(".lit")) == 1
+  tab.press("right")
+  tab.hover(css(".news"))
+  expect words(tab) == "Go to 30 March, year 1"
+  point_at(tab, star)
+  tab.press("enter")
+  expect date(tab) == "15 November, Year 1"
+}
+
+test "a click in the middle lights no tile for Enter to choose" {
+  tab = open_with(oak_on(44, []))
+  click(tab, Point(0, 50))
+  tab.press("enter")
+  expect tab.count(css(".lit")) == 0 and date(tab) == "15 October, Year 1"
 }
