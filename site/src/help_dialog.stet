@@ -23,6 +23,10 @@ pub view HelpDialog(on.close) {
       "it needs from the basket, so that it comes right from 15 to 19 November. For a challenge, "
       "turn off “The bird presses too” and time them all yourself."
     </p>
+    <p>
+      "Click or tap a tile of the year wheel to go on to its date and pause there. The star is "
+      "15 November. Time never goes back, so a date that has passed is next year's."
+    </p>
     <h3>"Sketching in chalk"</h3>
     <p>
       "Holes never close, so try a picture out with “Chalk first”. The four widths then leave marks, "
@@ -43,6 +47,7 @@ pub view HelpDialog(on.close) {
     <h3>"Keys"</h3>
     <p>
       "Tab reaches every button and switch. On the trunk, the arrow keys aim and Enter uses the tool. "
+      "On the wheel, the left and right arrows light a tile and Enter goes to it. "
       "These keys work anywhere:"
     </p>
     <shortcuts.Sheet class="keys" commands={keys.commands}/>

@@ -39,3 +39,11 @@ test "the help explains each control for the sketch" {
     expect help.contains(name)
   }
 }
+
+test "the help explains the year wheel and its keys" {
+  tab = open_with(oak_on(0, []))
+  tab.click("Help")
+  for words in ["a tile of the year wheel", "On the wheel, the left and right arrows"] {
+    expect tab.has_text(role(:dialog), words)
+  }
+}
