@@ -16,7 +16,12 @@ pub const outer_radius = 100.0
 const star_radius = 7.5
 
 pub fn first_day_of(tile: Tile) -> Day { tile * days_per_tile }
-pub fn tile_of(day: Day) -> Tile { day / days_per_tile }
+
+pub fn tile_of(day: Day) -> Tile {
+  claim first_day_of(result) <= day < first_day_of(result) + 5
+
+  day / days_per_tile
+}
 
 pub fn point_at(day: F64, radius: F64) -> Point {
   angle = day / F64(days_in_year) * tau

@@ -14,8 +14,8 @@ pub fn oak_on(day: Int, widths: [Width]) -> Oak {
 }
 
 // The sound is off, which lets most tests stay in the simulated browser.
-pub fn open_with(tree: Oak) -> BrowserTab {
-  tab = open_blank_tab()
+pub fn open_with(tree: Oak, browser: Str = "tab") -> BrowserTab {
+  tab = open_blank_tab(browser: browser)
   tab.store(:local, "oak", json.encode(tree))
   tab.store(:local, "sound", "false")
   tab.set_frame_rate(10)

@@ -164,12 +164,35 @@ fn pass_days_until(edit tree: Oak, day: Day, is_helped: Bool) {
   claim tree.day == day and identical(tree.holes, old tree.holes)
   claim identical(tree.sketch, old tree.sketch)
   claim day_rules.only_goes_forward(old tree, tree)
+  claim identical(tree, played_on(old tree, days_between(old tree, tree), is_helped))
+
+  // It never overshoots into a later year, and ends in the one that the wheel names.
+  claim days_between(old tree, tree) < 365
+  claim tree.year == calendar.year_of_next(day, old tree.day, old tree.year)
 
   while tree.day != day {
     invariant day_rules.only_goes_forward(old tree, tree)
+    invariant identical(tree, played_on(old tree, days_between(old tree, tree), is_helped))
+    invariant days_between(old tree, tree) <= (day - old tree.day).floor_mod(365)
 
     _ = pass_day(edit tree, is_helped)
   }
+}
+
+spec fn days_between(before: Oak, after: Oak) -> Int {
+  (after.year - before.year) * 365 + after.day - before.day
+}
+
+// The oak once `begin_day` has passed this many days, one at a time.
+spec fn played_on(tree: Oak, days: Int, is_helped: Bool) -> Oak {
+  if days <= 0 { return tree }
+  day_after(played_on(tree, days - 1, is_helped), is_helped)
+}
+
+// Only the claim calls this, since a spec function can't call one that edits.
+fn day_after(take tree: Oak, is_helped: Bool) -> Oak {
+  _ = pass_day(edit tree, is_helped)
+  tree
 }
 
 pub fn newest_oak() -> Oak {

@@ -1,5 +1,7 @@
 import test_tabs { BrowserTab, becomes_true, css, wait }
-import ./helpers { by_color, click_at, date, has_acorn, marks, oak_on, open_with, saved_oak }
+import ./helpers {
+  by_color, click_at, date, has_acorn, marks, oak_on, open_with, saved_oak, sketched,
+}
 import ./starters
 
 with test_tabs
@@ -256,4 +258,32 @@ test "a click in the middle lights no tile for Enter to choose" {
   click(tab, Point(0, 50))
   tab.press("enter")
   expect tab.count(css(".lit")) == 0 and date(tab) == "15 October, Year 1"
+}
+
+test "the oak at a chosen date is the very one that playing on gives, even in the next year" {
+  set_time_limit(180s)
+  tree = sketched(oak_on(30, [:green, :green, :gold, :russet, :brown, :brown]), [40, 41])
+  (player, chooser) = (open_with(tree, browser: "player"), open_with(tree))
+  for tab in [player, chooser] { tab.click("Pause") }
+
+  if each(false, true) {
+    for tab in [player, chooser] { tab.click("The bird presses too") }
+  }
+
+  player.click("8×")
+  for (tiles, goal) in [
+    (6, "31 October, Year 1"),
+    (6, "30 November, Year 1"),
+    (23, "25 March, Year 1"),
+    (43, "26 October, Year 2"),
+  ] {
+    player.click("Play")
+    expect becomes_true(2m, () => date(player) == goal)
+    player.click("Pause")
+    tab_to_wheel(chooser)
+    for _ in 0..tiles { chooser.press("right") }
+
+    chooser.press("enter")
+    expect chooser.stored(:local, "oak") == player.stored(:local, "oak")
+  }
 }
