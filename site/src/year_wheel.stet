@@ -5,6 +5,7 @@ import ./calendar { Day, Month, date_of, days_in_year, is_harvest, is_ripe, mont
 import ./dial { days_per_tile, first_day_of, tile_count, tile_of }
 import ./hand
 import ./stage { Point }
+import ./world
 
 fn degrees_at(day: F64) -> F64 { (day * 360.0 / F64(days_in_year)).round_to(1) }
 
@@ -15,7 +16,11 @@ fn tile_at(event: PointerEvent) -> dial.Tile? {
   dial.tile_under(from_middle * 2.0 * dial.outer_radius)
 }
 
-pub view YearWheel(day: Day, year: Int, on.choose: Day) {
+pub view YearWheel(day: Day, year: Int) {
+  // Lighting a tile changes nothing in the oak. Only a click or Enter can.
+  claim never uses world.tend except [click, enter]
+  claim never uses world.replace_oak
+
   // The pointer's tile is lit in place of the keys', until it leaves or they're used again.
   var pointed: dial.Tile? = none
   var keyed: dial.Tile? = none
@@ -41,8 +46,10 @@ pub view YearWheel(day: Day, year: Int, on.choose: Day) {
   fn click(event: PointerEvent) {
     chosen = @pressed.take() else return
     if event.click_count > 1 or hand.wait_out_double_click.running { return }
-    on.choose(first_day_of(chosen))
+    world.stop_at(first_day_of(chosen))
   }
+
+  fn enter() { world.stop_at(@first_day) }
 
   <div class="wheel">
     // A click doesn't give it the focus, or one in the middle would light today's tile.
@@ -68,7 +75,7 @@ pub view YearWheel(day: Day, year: Int, on.choose: Day) {
       on.blur={@keyed = none}
       on.keydown.left.prevent={step(:previous)}
       on.keydown.right.prevent={step(:next)}
-      on.keydown.enter.prevent={on.choose(@first_day)}
+      on.keydown.enter.prevent={enter()}
     >
       for first in 0..days_in_year by days_per_tile { <Tile first={first}/> }
       <g aria-hidden="true">
