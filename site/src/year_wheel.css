@@ -2,6 +2,7 @@
 .wheel > * { grid-area: 1 / 1; margin: 0 }
 
 .dial { width: 100%; scroll-margin-bottom: 1.5rem; user-select: none; -webkit-tap-highlight-color: transparent }
+.dial:focus:not(:focus-visible) { outline: none }
 .dial:focus-visible { outline-offset: -2px; border-radius: 0.8rem }
 text { fill: var(--soft-ink); font-size: 10px; text-anchor: middle; dominant-baseline: central }
 p { display: grid; text-align: center; line-height: 1.25 }

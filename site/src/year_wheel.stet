@@ -29,6 +29,9 @@ pub view YearWheel(day: Day, year: Int) {
   // A click's own position is rounded to whole pixels, which could put it on the next tile.
   var pressed: dial.Tile? = none
 
+  // Unlike Tab, a click that brings the focus leaves no tile lit for Enter to choose.
+  var was_clicked = false
+
   live tile = @lit else tile_of(day)
   live first_day = first_day_of(@tile)
   live destination = "{date_of(@first_day)}, year {year_of_next(@first_day, day, year)}"
@@ -49,10 +52,11 @@ pub view YearWheel(day: Day, year: Int) {
     world.stop_at(first_day_of(chosen))
   }
 
-  fn enter() { world.stop_at(@first_day) }
+  fn enter() {
+    if @lit is not none { world.stop_at(@first_day) }
+  }
 
   <div class="wheel">
-    // A click doesn't give it the focus, or one in the middle would light today's tile.
     <svg
       class="dial"
       class.pointed={@pointed is not none}
@@ -69,10 +73,16 @@ pub view YearWheel(day: Day, year: Int) {
       on.pointerleave={@pointed = none}
       on.pointerdown={@pressed = tile_at(event)}
       on.pointerup={if @pressed is not none { @pressed = tile_at(event) }}
-      on.mousedown={event.prevent_default()}
+      on.mousedown={
+        @was_clicked = true
+        @keyed = none
+      }
       on.click={click(event)}
-      on.focus={light(tile_of(day))}
-      on.blur={@keyed = none}
+      on.focus={if not @was_clicked { light(tile_of(day)) }}
+      on.blur={
+        @was_clicked = false
+        @keyed = none
+      }
       on.keydown.left.prevent={step(:previous)}
       on.keydown.right.prevent={step(:next)}
       on.keydown.enter.prevent={enter()}

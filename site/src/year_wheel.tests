@@ -287,3 +287,17 @@ test "the oak at a chosen date is the very one that playing on gives, even in th
     expect chooser.stored(:local, "oak") == player.stored(:local, "oak")
   }
 }
+
+test "after a click on the wheel, the keys go on from that date, and don't drill" {
+  tab = open_with(oak_on(0, []))
+  tab.press_in(helpers.trunk, "left")
+  click(tab, star)
+  tab.hover(css(".news"))
+  expect tab.count(css(".lit")) == 0
+  for key in ["right", "enter"] { tab.press(key) }
+
+  expect date(tab) == "20 November, Year 1" and saved_oak(tab).holes.is_empty()
+  for key in ["tab", "shift+tab"] { tab.press(key) }
+
+  expect words(tab) == "Go to 20 November, year 1"
+}
