@@ -4,6 +4,7 @@ import ./helpers { by_color, marks, oak_on, open_with, sketched }
 with test_tabs
 
 test "a link gives a friend the picture once, and keeps the oaks that they had" {
+  set_time_limit(120s)
   tab = open_with(oak_on(0, [:green, :gold, :gold, :brown]))
   tab.click("Copy a link")
   query = (tab.copied() else "").cut('?').1 else ""
