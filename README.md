@@ -79,6 +79,7 @@ These hold for every picture and every day. The ones in day_rules.stet are claim
 | A day or a press leaves the sketch as it was, and a drill removes only the mark on its tile. | `all_hold`, `Oak.press`, `Oak.drill` |
 | The forecast for a number of holes of each width gives exactly the moves, drops and dry acorns that any oak with those holes reports from 1 September through 15 November, with the bird pressing. | `real_harvest` |
 | The extra holes are the fewest that give every width as many as the next tighter one. | `extra_holes` |
+| Going on to a date gives the very oak that passing each day in turn gives, with or without the bird's pressing. It ends on that date, less than a year on, in the year that `year_of_next` names. | `world.pass_days_until` |
 | Putting a day's moves in chains leaves none out, and adds none. | `in_chains` |
 
 ### Proved of the page
@@ -87,6 +88,7 @@ The claims at the top of app.stet cover every handler and task, including any th
 
 - The saved oak keeps every hole at its width, until a walk replaces it. Meanwhile its date never goes back, it never has fewer saplings, and no acorn leaves its hole unless the date moves on.
 - A save that changes the sketch, and drills no hole, changes nothing else. Chalking, rubbing out, wiping, Undo and Redo only tend the oak through `world.redraw`, as sketching.stet claims. That this calls nothing but `Oak.redraw` is only tested.
+- The year wheel only changes the oak through its functions for a click and for Enter, as year_wheel.stet claims. That pointing, Tab and the arrows don't call those two is only tested.
 - A sketch is only drilled after a yes. That the question gave that sketch's number of holes is only tested.
 - A walk only replaces an oak that has holes or marks once that very oak has been saved in the grove.
 - An oak is only taken from the grove once it's been saved as the one on the page, or to take back a copy that the grove couldn't save.
@@ -103,6 +105,7 @@ The claims at the top of app.stet cover every handler and task, including any th
 
 - That the ripe days are 15 to 19 November, that acorns sprout on 21 March, and that the page goes through every date.
 - That the page draws what the oak holds, with the right counts, dates and news. A day's moves are settled at its start, and the bird then acts them out in chains. Only the twenty youngest saplings are drawn.
+- Which tile a point or a key lights, that the wheel names and goes to that tile's date, and that it then pauses. That the clock passes days just as the wheel does is tested by playing one tab and choosing dates in another.
 - That no move is reported twice, and that in a chain a hole is emptied before it's filled.
 - That a loose acorn takes the nearest hole, unless another has just been freed.
 - That a picture that's drilled in one day and filled by the bird is whole on no days but the ripe ones. It can be whole for longer, or earlier, if you add to it while acorns are in it, if you press by hand, or if it has no two holes alike.
@@ -119,7 +122,7 @@ The claims at the top of app.stet cover every handler and task, including any th
 - That the page asks for a rattle on each day that an acorn loosens, and for its other sounds.
 - The pointer, touch, keys, switches, links and layout.
 
-No test hears the real speaker, kills a real browser, or watches the animations that are done in CSS.
+No test hears the real speaker or a screen reader, kills a real browser, or watches the animations that are done in CSS.
 
 ## The code
 
@@ -128,9 +131,9 @@ It's all in site/src, with each file's tests and styles beside it.
 | Part | Files |
 |-|-|
 | The rules | oak, day_rules, forecast, harvest_rules, acorn, ground, calendar, grid |
-| Other plain functions | woodpecker, chains, news, pattern, salvage, starters, stage, tiles, limbs |
+| Other plain functions | woodpecker, chains, news, pattern, salvage, starters, stage, dial, tiles, limbs |
 | State | world, hand, sketching, consent, dialogs, keys, grove, backup, sharing, sound, speaker |
 | The scene | scenery, mosaic, preview, undergrowth, bustle, trunk, acorn_art, chalk_art, bird_art |
 | The page and its controls | app, toolbox, sketchpad, almanac, year_wheel, menu, grove_dialog, help_dialog |
 
-It uses Stet's look, icons, dialog, toasts, tooltips, shortcuts and extra/undo. It leaves out extra/zoomable, which pans on a drag where this page has to drill.
+It uses Stet's look, icons, dialog, toasts, tooltips, shortcuts, list_keys and extra/undo. It leaves out extra/zoomable, which pans on a drag where this page has to drill. The wheel's words aren't a tooltip, since a key hides one, and they have to follow the arrows.
