@@ -58,54 +58,55 @@ And this is how it behaves:
 
 ### Proved of an oak
 
-These hold for every picture and every day. The ones in day_rules.stet are claimed of `Oak.pass_day`, of `Oak.pass_day_with_help`, and of `world.pass_day`, which is what the page calls.
+These hold for every picture and every day. The rules for a passing day are in day_rules.stet, and hold whether or not the bird presses.
 
 | Rule | Claimed at |
 |-|-|
 | An acorn is picked fat and green, only ever shrinks, and fits each width for twenty days. | `arrives_fat_and_green`, `only_shrinks`, `fits_each_width_for_twenty_days` |
 | Every acorn in the tree fits its hole, and has that hole's color. | `Oak`, `has_the_color_of_its_hole` |
 | A hole never closes, or changes its width. | `Oak`, for every public method |
-| A drill adds just its one hole, and a press just its one fresh acorn. Neither dislodges an acorn. | `Oak.drill`, `Oak.press` |
+| A drill adds just its one hole, and a press just one green acorn. Neither dislodges an acorn. The one that's pressed is the youngest picked so far, which may be up to four days old. | `Oak.drill`, `Oak.press`, `freshest` |
 | If the bird presses too, every hole has an acorn of its color once a ripe day's moves are made. If it doesn't, a day adds no acorn. | `world.pass_day` |
 | The date moves on by one day. No acorn is left from the old year when the new one begins. | `day_rules.is_a_day_later` |
 | An acorn stays put exactly as long as it fits. Nothing loosens from one ripe day to the next. | `stays_while_it_fits`, `holds_while_ripe` |
 | No acorn is lost or swapped for one of another age, until it sprouts or rots. The only new ones come from the basket. | `keeps_every_acorn` |
-| A loose acorn goes to a tighter hole or drops below its own, and each move that's reported really happened. | `reports_its_moves` |
+| A loose acorn goes to a tighter hole or drops below its own, and each move in the day's list of moves really happened. | `reports_its_moves` |
 | It only drops if every hole that it would fit is taken, and not by an acorn that the bird took from the basket that day. It then lies where it fell. | `drops_only_for_want_of_room`, `leaves_the_fallen_lying` |
 | On one day of the year, one to four fallen acorns become saplings where they lay, or none if none fell. No sapling is ever lost. | `sprouts_in_spring` |
 | No tile has both a mark and a hole. | `Oak` |
-| A stroke marks or rubs out just the tiles that it reaches, apart from holes. Changing the marks changes no hole, acorn, ground or date. | `Oak.marks_with`, `Oak.redraw` |
-| Drilling the sketch adds exactly the marks that were agreed to, each at its width, and leaves no chalk. No old hole, acorn, ground or date changes. It's refused, and changes nothing, just when the oak's id or marks aren't those agreed to, or it lacks a hole that it had then. | `Oak.drill_sketch` |
+| Chalking or rubbing out some tiles changes the marks on just those tiles, and passes over holes. Changing the marks changes no hole, acorn, ground or date. | `Oak.marks_with`, `Oak.redraw` |
+| Drilling the sketch adds exactly the marks that were agreed to, each at its width, and leaves no chalk. No old hole, acorn, ground or date changes. It's refused, and changes nothing, just when the marks aren't those agreed to, or it's another oak. An oak is known by its id and the holes that it had then. | `Oak.drill_sketch` |
 | A day or a press leaves the sketch as it was, and a drill removes only the mark on its tile. | `all_hold`, `Oak.press`, `Oak.drill` |
-| The forecast for a number of holes of each width gives exactly the moves, drops and dry acorns that any oak with those holes reports from 1 September through 15 November, with the bird pressing. | `real_harvest` |
-| The extra holes are the fewest that give every width as many as the next tighter one. | `extra_holes` |
-| Going on to a date gives the very oak that passing each day in turn gives, with or without the bird's pressing. It ends on that date, less than a year on, in the year that `year_of_next` names. | `world.pass_days_until` |
-| Putting a day's moves in chains leaves none out, and adds none. | `in_chains` |
+| The forecast gives exactly the moves, drops and dry acorns of a harvest, from 1 September through 15 November. That's if every hole is there by 31 August, and the bird does all the pressing. | `real_harvest` |
+| The extra holes that the forecast suggests are the fewest that give every width as many as the next tighter one. | `extra_holes` |
+| Going on to a date gives the very oak that passing each day in turn gives, with or without the bird's pressing. It ends on that date, less than a year on. | `world.pass_days_until` |
+| Putting a day's moves in order for the bird leaves none out, and adds none. | `in_chains` |
 
 ### Proved of the page
 
-The claims at the top of app.stet cover every handler and task, including any that's added later.
+These hold for every control and timer on the page, including any that's added later. They're claimed at the top of app.stet, unless another file is named. A walk is a change to another oak, from the grove or by a link.
 
 - The saved oak keeps every hole at its width, until a walk replaces it. Meanwhile its date never goes back, it never has fewer saplings, and no acorn leaves its hole unless the date moves on.
-- A save that changes the sketch, and drills no hole, changes nothing else. Chalking, rubbing out, wiping, Undo and Redo only tend the oak through `world.redraw`, as sketching.stet claims. That this calls nothing but `Oak.redraw` is only tested.
-- The year wheel only changes the oak through its functions for a click and for Enter, as year_wheel.stet claims. That pointing, Tab and the arrows don't call those two is only tested.
+- Chalk is harmless. The proved part is that a save which changes the chalk, and drills no hole, changes nothing else. Chalking, rubbing out, wiping, Undo and Redo all edit the oak through one small function (sketching.stet). That it changes only the chalk is only tested, as is that the preview changes nothing.
+- Lighting a tile changes nothing in the oak. The proved part is that the wheel can only change the oak through its code for a click and for Enter (year_wheel.stet).
 - A sketch is only drilled after a yes. That the question gave that sketch's number of holes is only tested.
 - A walk only replaces an oak that has holes or marks once that very oak has been saved in the grove.
-- An oak is only taken from the grove once it's been saved as the one on the page, or to take back a copy that the grove couldn't save.
-- Only eight small functions can write to storage: the four that those rules are about, the spare copy of the holes, and the switches for the sound, the chalk and the bird's pressing.
+- An oak only leaves the grove once it's been saved as the one on the page, or if the grove failed to save it in the first place.
+- Only eight small functions can write to storage: two for the page's oak, two for the grove, one for the spare copy of the holes, and one each for the switches for the sound, the chalk and the bird's pressing.
 
 ### Where the proofs stop
 
-- They don't say that a call ends, or that it never panics. Indexes and sums that the compiler can't prove safe are checked at run time.
-- The page's claims rest on Stet's experimental model of a page. They say what a handler may do, and a page that saved nothing would keep them too.
-- They're about the oaks that are handed to Stet's storage slots, and not the text that's stored. They wouldn't notice an extra write inside one of those eight functions, or a walk that took two identical oaks from the grove.
+- They don't say what a given click, touch or key does, or which tile or date it picks. So it's only tested that a stroke doesn't drill while "Chalk first" is on, that pointing, Tab and the arrows don't choose a date, and that the wheel goes to the date that it names. REVIEWS.md has a case where it doesn't.
+- They don't say that the code always finishes, or that it never stops with an error. Indexes and sums that the compiler can't prove safe are checked as it runs.
+- The page's claims rest on Stet's experimental model of a page. They say what the page may do, and not what it must, so a page that saved nothing would keep them too.
+- They're about the oaks that the page hands over to be saved, and not the text that's stored or how it's read back. They wouldn't notice an extra write inside one of those eight functions, or a walk that took two identical oaks from the grove.
 - They're about one tab. A browser has no lock on its storage, so if two tabs save within a few milliseconds, one saves over the other. Holes last only as long as that storage does. Chalk has no spare copy, so such a race or a crash can cost the latest strokes.
 
 ### Only tested
 
 - That the ripe days are 15 to 19 November, that acorns sprout on 21 March, and that the page goes through every date.
 - That the page draws what the oak holds, with the right counts, dates and news. A day's moves are settled at its start, and the bird then acts them out in chains. Only the twenty youngest saplings are drawn.
-- Which tile a point or a key lights, that the wheel names and goes to that tile's date, and that it then pauses. That the clock passes days just as the wheel does is tested by playing one tab and choosing dates in another.
+- Which tile of the wheel a point or a key lights, its words, and the pause. That the clock passes days just as the wheel does is tested by playing one tab and choosing dates in another.
 - That no move is reported twice, and that in a chain a hole is emptied before it's filled.
 - That a loose acorn takes the nearest hole, unless another has just been freed.
 - That a picture that's drilled in one day and filled by the bird is whole on no days but the ripe ones. It can be whole for longer, or earlier, if you add to it while acorns are in it, if you press by hand, or if it has no two holes alike.
