@@ -1,5 +1,5 @@
 import json
-import test_tabs { BrowserTab, css, open_blank_tab }
+import test_tabs { BrowserTab, css, open_blank_tab, wait }
 import ./acorn { Width }
 import ./grid { Cell }
 import ./oak { Oak }
@@ -74,4 +74,34 @@ pub fn saved_oak(tab: BrowserTab) -> Oak { json.decode<Oak>(tab.stored(:local, "
 pub fn sketched(take tree: Oak, cells: [Cell], id: Str = "id") -> Oak {
   tree.redraw(tree.marks_with(cells, :gold), id)
   tree
+}
+
+// Every way that a stroke can change an oak.
+pub type Work = drilling | chalking | rubbing_out | pressing
+
+// A paused oak in a phone's window, on which this work would change any tile.
+pub fn open_ready_for(work: Work) -> BrowserTab {
+  tab = open_with(match work {
+    :drilling | :chalking => Oak()
+    :rubbing_out => sketched(Oak(), List.filled_by(grid.cell_count, cell => cell))
+    :pressing => oak_on(0, List.filled(grid.cell_count, Width.green))
+  })
+
+  tab.press(match work {
+    :drilling => "1"
+    :chalking => "c"
+    :rubbing_out => "6"
+    :pressing => "5"
+  })
+
+  if tab.is_visible("Pause") { tab.press("p") }
+  tab.resize(390, 844)
+  wait(1s)
+  tab
+}
+
+// Each tile that's worked on adds one to this, or takes one away.
+pub fn contents(tab: BrowserTab) -> Int {
+  tree = saved_oak(tab)
+  tree.holes.size + tree.sketch.marks.size + tree.acorns.size
 }
