@@ -23,6 +23,16 @@ The ⓘ button lists the keys.
 
 ## The rules
 
+### Fingers and the mouse
+
+This must always hold:
+
+- Scrolling, zooming and moving the view never change a hole, a mark or an acorn.
+
+And this is how it behaves, with every tool on the trunk:
+
+- A touch uses no tool, however it goes on, if it lands while the page is moving or within a fifth of a second after.
+
 ### The year wheel
 
 These must always hold:

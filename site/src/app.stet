@@ -22,6 +22,7 @@ import ./speaker { BrowserSpeaker, Speaker }
 import ./toolbox { Toolbox }
 import ./trunk { Trunk }
 import ./undergrowth { Undergrowth }
+import ./viewport
 import ./world
 
 with Speaker = BrowserSpeaker {}
@@ -72,6 +73,7 @@ task arrive {
 view Page() {
   <main
     class="page light {month_of(world.day).name}"
+    on.pointerdown={if event.touch { viewport.watch() }}
     on.pointerup={sound.wake()}
     on.keydown={
       sound.wake()

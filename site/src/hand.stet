@@ -5,6 +5,7 @@ import ./grid { Cell, Direction }
 import ./oak { Refusal }
 import ./sketching
 import ./stage { Point, cell_under }
+import ./viewport
 import ./world
 
 pub type Tool = drill(Width) | press | rub_out
@@ -41,6 +42,9 @@ pub fn pointer_down(event: PointerEvent) {
   is_alone = @fingers_down.is_empty() and (@stroke?.pointer else event.id) == event.id
   if event.touch { @fingers_down.add(event.id) }
   if event.button != 0 or not is_alone or wait_out_double_click.running { return let_go() }
+
+  // This finger has come to stop a glide.
+  if event.touch and viewport.is_moving { return let_go() }
 
   @stroke = Stroke { pointer: event.id, at: point_in_scene(event) }
   if not event.touch { extend_stroke(point_in_scene(event)) }

@@ -60,6 +60,7 @@ test "on a phone, a swipe up scrolls without drilling, and a swipe sideways draw
     tab.finger_down(trunk, 360, 502)
     tab.finger_move(trunk, x, y)
     tab.finger_up()
+    wait(1s)
   }
 
   wait(3s)

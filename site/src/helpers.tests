@@ -14,8 +14,9 @@ pub fn oak_on(day: Int, widths: [Width]) -> Oak {
 }
 
 // The sound is off, which lets most tests stay in the simulated browser.
-pub fn open_with(tree: Oak, browser: Str = "tab") -> BrowserTab {
+pub fn open_with(tree: Oak, browser: Str = "tab", is_phone: Bool = false) -> BrowserTab {
   tab = open_blank_tab(browser: browser)
+  if is_phone { tab.add_touch_screen() }
   tab.store(:local, "oak", json.encode(tree))
   tab.store(:local, "sound", "false")
   tab.set_frame_rate(10)
@@ -81,12 +82,13 @@ pub type Work = drilling | chalking | rubbing_out | pressing
 
 // A paused oak in a phone's window, on which this work would change any tile.
 pub fn open_ready_for(work: Work) -> BrowserTab {
-  tab = open_with(match work {
+  tree = match work {
     :drilling | :chalking => Oak()
     :rubbing_out => sketched(Oak(), List.filled_by(grid.cell_count, cell => cell))
     :pressing => oak_on(0, List.filled(grid.cell_count, Width.green))
-  })
+  }
 
+  tab = open_with(tree, is_phone: true)
   tab.press(match work {
     :drilling => "1"
     :chalking => "c"
