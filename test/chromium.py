@@ -66,12 +66,28 @@ class Phone:
         self.wait_until("!!document.querySelector('.trunk')")
         self.rest()
 
+    def open_bare(self, width, height):
+        self.open(width, height)
+        for name in ["Another oak", "A bare oak"]:
+            self.choose(name)
+        self.ask("scrollTo(0, 0)")
+        self.rest()
+
+    def choose(self, name):
+        """Clicks a button or a switch, without a finger."""
+        control = f"[...document.querySelectorAll('button, label')].find(it => (it.ariaLabel ?? it.textContent) == '{name}')"
+        self.wait_until(f"!!{control}")
+        self.ask(f"{control}.click()")
+
     def view(self):
         return self.ask("(v => ({left: v.pageLeft, top: v.pageTop, scale: v.scale}))(visualViewport)")
 
     def holes(self):
         """Those that the bird has yet to reach count too."""
         return self.ask("document.querySelectorAll('.holes .hole, .chalk').length")
+
+    def marks(self):
+        return self.ask("document.querySelectorAll('.scene .mark').length")
 
     def on_trunk(self, x, y):
         """Where a point of the trunk's drawing is on the screen."""
@@ -114,9 +130,10 @@ class Phone:
         self.touch("Start", start)
         self.touch("End", at=self.slide((start, end), seconds=seconds))
 
-    def pinch(self, first, second):
-        self.touch("Start", first[0])
-        time.sleep(0.03)
+    def pinch(self, first, second, first_is_down=False):
+        if not first_is_down:
+            self.touch("Start", first[0])
+            time.sleep(0.03)
         self.touch("Start", first[0], second[0])
         self.slide(first, second)
         self.touch("End")
