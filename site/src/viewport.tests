@@ -1,5 +1,5 @@
 // Scrolling, zooming and moving the view never change a hole, a mark or an acorn.
-import test_tabs { BrowserTab, wait }
+import test_tabs { BrowserTab, css, wait }
 import ./helpers { Work, contents, open_ready_for, saved_oak, trunk }
 
 with test_tabs
@@ -27,4 +27,68 @@ test "a touch that lands on a moving page uses no tool however it goes on, but d
     touch(tab, course, y)
     expect (contents(tab) - count).abs() == if course is :tap | :hold { 1 } else { 3 }
   }
+}
+
+// Places for the other finger: the trunk, the sky, a panel and a disabled button.
+const elsewhere: List<(Text, F64, F64)> = [
+  (trunk, 600.0, 606.0),
+  (css(".page"), 3.0, 40.0),
+  (css(".toolbox"), 6.0, 20.0),
+  ("Undo", 10.0, 10.0),
+]
+
+test "a pinch uses no tool, wherever its fingers land and whatever the first has just done" {
+  set_time_limit(180s)
+  tab = open_ready_for(each(Work.all))
+  (before, count) = (saved_oak(tab), contents(tab))
+  for (target, x, y) in elsewhere {
+    // The finger on the trunk lands second, or else it rests and slides until the other comes.
+    for lead in [none, some((0s, 0.0)), some((0s, 90.0)), some((1s, 15.0))] {
+      if lead is none { tab.finger_down(target, x, y, finger: 2) }
+      tab.finger_down(trunk, 300, 398)
+      if lead is some((rest, slide)) {
+        wait(rest)
+        if slide > 0.0 { tab.finger_move(trunk, 300.0 - slide, 398) }
+        wait(200ms)
+        tab.finger_down(target, x, y, finger: 2)
+      }
+
+      // Even once it's alone again, that finger is part of a pinch.
+      tab.finger_up(finger: 2)
+      wait(300ms)
+      tab.finger_up()
+      wait(300ms)
+      expect saved_oak(tab) == before
+    }
+  }
+
+  touch(tab, :stroke, 398)
+  expect (contents(tab) - count).abs() == 3
+}
+
+test "a second finger that comes late stops a stroke, which keeps what it has made" {
+  set_time_limit(120s)
+  (target, x, y) = each(elsewhere)
+  tab = open_ready_for(:drilling)
+  tab.finger_down(trunk, 120, 398)
+  tab.finger_move(trunk, 180, 398)
+  wait(300ms)
+  expect contents(tab) == 3
+  tab.finger_down(target, x, y, finger: 2)
+  tab.finger_up(finger: 2)
+  tab.finger_move(trunk, 300, 398)
+  tab.finger_up()
+  expect contents(tab) == 3
+}
+
+test "a swipe that wavers sideways before it scrolls uses no tool" {
+  set_time_limit(120s)
+  tab = open_ready_for(:drilling)
+  top = tab.bounding_box(trunk).y
+  tab.finger_down(trunk, 300, 606)
+  tab.finger_move(trunk, 315, 606)
+  wait(1s)
+  tab.finger_move(trunk, 315, 300)
+  tab.finger_up()
+  expect tab.bounding_box(trunk).y < top and contents(tab) == 0
 }
