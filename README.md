@@ -32,6 +32,7 @@ This must always hold:
 And this is how it behaves, with every tool on the trunk:
 
 - A touch uses no tool, however it goes on, if it lands while the page is moving or within a fifth of a second after.
+- A pinch uses no tool, wherever its fingers are. So a finger's stroke is held back until it lifts, or until a quarter of a second after it has slid 16 px. A second finger that lands by then cancels the whole stroke. One that lands later stops it, and what it has already made stays.
 
 ### The year wheel
 

@@ -73,7 +73,10 @@ task arrive {
 view Page() {
   <main
     class="page light {month_of(world.day).name}"
-    on.pointerdown={if event.touch { viewport.watch() }}
+    on.pointerdown={
+      if event.touch { viewport.watch() }
+      hand.pointer_down_anywhere(event)
+    }
     on.pointerup={sound.wake()}
     on.keydown={
       sound.wake()

@@ -1,5 +1,6 @@
 // What the person is doing: the tool that they've chosen, and the stroke that they're making with
 // it.
+import browser
 import ./acorn { Width }
 import ./grid { Cell, Direction }
 import ./oak { Refusal }
@@ -10,14 +11,25 @@ import ./world
 
 pub type Tool = drill(Width) | press | rub_out
 
-// A finger has to move this far sideways, or lift, before it counts. Until then it may be the start
-// of a scroll or a pinch, and a hole that's drilled by accident is there for good.
+// A finger that lifts before it has moved this far sideways, in the scene's units, has only tapped.
 const finger_slack = 12.0
+
+// A finger may be the start of a scroll or a pinch, and a hole that's drilled by accident is there
+// for good. So its work is held back until it lifts, or else until it has slid more pixels than a
+// browser waits for before it scrolls, and a second finger has then had this long to land.
+const scroll_slack = 16.0
+const pinch_wait = 250ms
 
 // A fast stroke is followed in steps of this length, so that it skips no cell.
 const stroke_step = 10.0
 
-data Stroke { pointer: Int, at: Point, has_begun: Bool = false }
+data Stroke {
+  pointer: Int,
+  at: Point,
+  held_back: List<Point> = [],
+  has_slid: Bool = false,
+  has_begun: Bool = false,
+}
 
 pub var tool = Tool.drill(:green)
 pub var is_mirrored = false
@@ -27,7 +39,6 @@ pub var aim: Cell? = none
 pub var refusal: Refusal? = none
 
 var stroke: Stroke? = none
-var fingers_down = Set<Int>()
 
 pub live aimed_cells: List<Cell> = if @aim is some(cell) { with_mirror_image(cell) } else { [] }
 
@@ -39,15 +50,24 @@ pub fn choose(tool: Tool) {
 pub fn toggle_mirror() { @is_mirrored = not @is_mirrored }
 
 pub fn pointer_down(event: PointerEvent) {
-  is_alone = @fingers_down.is_empty() and (@stroke?.pointer else event.id) == event.id
-  if event.touch { @fingers_down.add(event.id) }
+  is_alone = is_first_finger(event) and (@stroke?.pointer else event.id) == event.id
   if event.button != 0 or not is_alone or wait_out_double_click.running { return let_go() }
 
   // This finger has come to stop a glide.
   if event.touch and viewport.is_moving { return let_go() }
 
   @stroke = Stroke { pointer: event.id, at: point_in_scene(event) }
-  if not event.touch { extend_stroke(point_in_scene(event)) }
+  if not event.touch { begin_stroke() }
+}
+
+// Whether no other finger was down, anywhere on the screen. It's always true of a mouse.
+fn is_first_finger(event: PointerEvent) -> Bool {
+  browser.event_of(event.handle)?.as<browser.PointerEvent>()?.is_primary == true
+}
+
+// The second finger of a pinch may land anywhere on the page.
+pub fn pointer_down_anywhere(event: PointerEvent) {
+  if @stroke is some(stroke) and stroke.pointer != event.id { let_go() }
 }
 
 // If the first half of a double click closes a dialog or a toast, the second lands on the trunk.
@@ -60,15 +80,35 @@ pub action wait_out_double_click() {
 pub fn pointer_move(event: PointerEvent) {
   point = point_in_scene(event)
   @aim = cell_under(point)
-  if @stroke is some(stroke) and stroke.pointer == event.id {
-    if stroke.has_begun or is_sideways(point - stroke.at) { extend_stroke(point) }
+  last = copy @stroke else return
+  if last.pointer != event.id { return }
+  if last.has_begun { return extend_stroke(point) }
+  if last.held_back.is_empty() and not is_sideways(point - last.at) { return }
+  is_far = point.distance_to(last.at) * event.width / stage.width > scroll_slack
+  @stroke = Stroke {
+    ..last,
+    held_back: last.held_back + [point],
+    has_slid: last.has_slid or is_far,
   }
+}
+
+task wait_out_pinch {
+  run while @stroke?.has_slid == true
+
+  await sleep(pinch_wait)
+  begin_stroke()
+}
+
+fn begin_stroke() {
+  last = copy @stroke else return
+  if last.has_begun { return }
+  for point in [last.at] + last.held_back { extend_stroke(point) }
 }
 
 fn is_sideways(swipe: Point) -> Bool { swipe.x.abs() > max(swipe.y.abs(), finger_slack) }
 
 pub fn pointer_up() {
-  if @stroke is some(stroke) and not stroke.has_begun { extend_stroke(stroke.at) }
+  begin_stroke()
   end_stroke()
 }
 
@@ -76,12 +116,6 @@ pub fn pointer_up() {
 pub fn end_stroke() {
   @stroke = none
   sketching.end_step()
-}
-
-// A finger leaves when it lifts, or when the browser takes it over to scroll.
-pub fn pointer_leave(event: PointerEvent) {
-  _ = @fingers_down.swap_remove(event.id)
-  let_go()
 }
 
 pub fn let_go() {

@@ -1,4 +1,4 @@
-import test_tabs { BrowserTab, css }
+import test_tabs { BrowserTab, css, wait }
 import ./helpers { oak_on, open_chalking, open_with, trunk, work_leftward }
 import ./starters
 
@@ -53,6 +53,7 @@ test "the forecast catches up as a drag ends, however it ends" {
   tab.press("2")
   tab.finger_down(trunk, 60, 190)
   tab.finger_move(trunk, 120, 190)
+  wait(300ms)
   expect tab.is_visible("3 chalk marks") and forecast_in(tab) == ["0 moves", "0 drops", "0 dry"]
   if each(false, true) { tab.cancel_touch() } else { tab.finger_up() }
   expect forecast_in(tab) == ["0 moves", "0 drops", "3 dry", "Try 3 more green holes."]

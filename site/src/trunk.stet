@@ -18,7 +18,7 @@ pub view Trunk() {
     on.pointermove={hand.pointer_move(event)}
     on.pointerup={hand.pointer_up()}
     on.pointercancel={hand.let_go()}
-    on.pointerleave={hand.pointer_leave(event)}
+    on.pointerleave={hand.let_go()}
     on.lostpointercapture={hand.end_stroke()}
     on.blur={hand.let_go()}
     on.keydown.up.prevent={hand.move_aim(:up)}

@@ -30,27 +30,30 @@ test "a touch that lands on a moving page uses no tool however it goes on, but d
 }
 
 // Places for the other finger: the trunk, the sky, a panel and a disabled button.
-const elsewhere: List<(Text, F64, F64)> = [
-  (trunk, 600.0, 606.0),
-  (css(".page"), 3.0, 40.0),
-  (css(".toolbox"), 6.0, 20.0),
-  ("Undo", 10.0, 10.0),
-]
+const elsewhere: List<(F64, F64)> = [(325.0, 437.0), (3.0, 40.0), (150.0, 660.0), (40.0, 1025.0)]
+
+// With all of those in sight, the test needn't scroll to reach one.
+fn open_tall(work: Work) -> BrowserTab {
+  tab = open_ready_for(work)
+  tab.resize(390, 1100)
+  wait(1s)
+  tab
+}
 
 test "a pinch uses no tool, wherever its fingers land and whatever the first has just done" {
   set_time_limit(180s)
-  tab = open_ready_for(each(Work.all))
+  tab = open_tall(each(Work.all))
   (before, count) = (saved_oak(tab), contents(tab))
-  for (target, x, y) in elsewhere {
+  for (x, y) in elsewhere {
     // The finger on the trunk lands second, or else it rests and slides until the other comes.
     for lead in [none, some((0s, 0.0)), some((0s, 90.0)), some((1s, 15.0))] {
-      if lead is none { tab.finger_down(target, x, y, finger: 2) }
+      if lead is none { tab.finger_down(css(".page"), x, y, finger: 2) }
       tab.finger_down(trunk, 300, 398)
       if lead is some((rest, slide)) {
         wait(rest)
         if slide > 0.0 { tab.finger_move(trunk, 300.0 - slide, 398) }
         wait(200ms)
-        tab.finger_down(target, x, y, finger: 2)
+        tab.finger_down(css(".page"), x, y, finger: 2)
       }
 
       // Even once it's alone again, that finger is part of a pinch.
@@ -68,13 +71,13 @@ test "a pinch uses no tool, wherever its fingers land and whatever the first has
 
 test "a second finger that comes late stops a stroke, which keeps what it has made" {
   set_time_limit(120s)
-  (target, x, y) = each(elsewhere)
-  tab = open_ready_for(:drilling)
+  (x, y) = each(elsewhere)
+  tab = open_tall(:drilling)
   tab.finger_down(trunk, 120, 398)
   tab.finger_move(trunk, 180, 398)
   wait(300ms)
   expect contents(tab) == 3
-  tab.finger_down(target, x, y, finger: 2)
+  tab.finger_down(css(".page"), x, y, finger: 2)
   tab.finger_up(finger: 2)
   tab.finger_move(trunk, 300, 398)
   tab.finger_up()
