@@ -139,6 +139,10 @@ class Phone:
         self.touch("End")
         self.rest()
 
+    def zoom_in(self, spread):
+        """Pinches the middle of a phone's trunk. 20 px gives about 1.1×, 30 gives 1.4× and 70 gives 4×."""
+        self.pinch(((145, 400), (145 - spread, 400)), ((245, 400), (245 + spread, 400)))
+
 
 @contextlib.contextmanager
 def phone():
