@@ -24,6 +24,9 @@ class Phone:
         self.chromium, self.address = chromium, address
         self.calls, self.session, self.context, self.unread = 0, None, None, b""
 
+        # Chromium multiplies a touch's point by the zoom.
+        self.scale = 1
+
     def call(self, method, **params):
         self.calls += 1
         request = {"id": self.calls, "method": method, "params": params}
@@ -73,6 +76,15 @@ class Phone:
         self.ask("scrollTo(0, 0)")
         self.rest()
 
+    def open_with(self, width, height, oak, **device):
+        self.open(width, height, **device)
+        self.ask(f"localStorage.oak = {json.dumps(json.dumps(oak))}; window.is_old = true")
+        self.call("Page.reload")
+        self.wait_until("!window.is_old && !!document.querySelector('.trunk')")
+
+    def saved_oak(self):
+        return json.loads(self.ask("localStorage.oak"))
+
     def choose(self, name):
         """Clicks a button or a switch, without a finger."""
         control = f"[...document.querySelectorAll('button, label')].find(it => (it.ariaLabel ?? it.textContent) == '{name}')"
@@ -105,10 +117,11 @@ class Phone:
             await new Promise(requestAnimationFrame)
           }
         })()""")
+        self.scale = self.view()["scale"]
 
     def touch(self, kind, *points, at=None):
         """Gives every finger that's down, in the order that they landed."""
-        fingers = [{"id": i, "x": x, "y": y} for i, (x, y) in enumerate(points)]
+        fingers = [{"id": i, "x": x / self.scale, "y": y / self.scale} for i, (x, y) in enumerate(points)]
         self.call("Input.dispatchTouchEvent", type="touch" + kind, touchPoints=fingers, timestamp=at or time.time())
 
     def tap(self, point):
@@ -139,9 +152,11 @@ class Phone:
         self.touch("End")
         self.rest()
 
-    def zoom_in(self, spread):
-        """Pinches the middle of a phone's trunk. 20 px gives about 1.1×, 30 gives 1.4× and 70 gives 4×."""
-        self.pinch(((145, 400), (145 - spread, 400)), ((245, 400), (245 + spread, 400)))
+    def zoom(self, factor):
+        """Pinches the middle of a phone's trunk, as a trackpad would, which gives just this factor."""
+        x, y = 195 / self.scale, 400 / self.scale
+        self.call("Input.synthesizePinchGesture", x=x, y=y, scaleFactor=factor, gestureSourceType="mouse")
+        self.rest()
 
 
 @contextlib.contextmanager

@@ -26,3 +26,19 @@ with phone() as owl:
     owl.tap(owl.on_trunk(360, 190))
     owl.rest()
     assert owl.holes() == 292, f"a tap at rest left {owl.holes()} holes"
+
+    # A glide within a zoomed view doesn't scroll the page itself.
+    for _ in range(10):
+        owl.open_bare(390, 844)
+        owl.zoom(4)
+        owl.ask("visualViewport.onscroll = event => window.moved_at = event.timeStamp")
+        owl.ask("onpointerdown = event => window.stillness = event.timeStamp - window.moved_at")
+        owl.swipe((195, 450), (195, 350), seconds=0.13)
+        time.sleep(0.1)
+        owl.tap((195, 400))
+        owl.rest()
+        if owl.ask("stillness < 100"):
+            assert owl.holes() == 0, f"looking around left {owl.holes()} holes"
+            break
+    else:
+        assert False, "the touch never met a gliding view"

@@ -4,7 +4,7 @@ from chromium import phone
 
 with phone() as oak:
     oak.open_bare(390, 844)
-    oak.zoom_in(30)
+    oak.zoom(1.4)
     before = oak.view()
     oak.swipe((250, 350), (150, 350))
     oak.rest()
@@ -14,8 +14,8 @@ with phone() as oak:
     assert oak.holes() == 1, oak.holes()
 
     oak.open_bare(390, 844)
-    oak.zoom_in(30)
-    oak.pinch(((40, 400), (160, 400)), ((350, 400), (230, 400)))
+    oak.zoom(1.4)
+    oak.zoom(0.5)
     assert oak.view()["scale"] == 1, oak.view()
     oak.swipe(oak.on_trunk(60, 190), oak.on_trunk(180, 190))
     oak.rest()
