@@ -83,8 +83,16 @@ pub fn pointer_move(event: PointerEvent) {
   last = copy @stroke else return
   if last.pointer != event.id { return }
   if last.has_begun { return extend_stroke(point) }
+  pixels = point.distance_to(last.at) * event.width / stage.width * viewport.scale
+  is_far = pixels > scroll_slack
+
+  // On a page that's pinched in, a drag is for looking around.
+  if viewport.is_zoomed {
+    if is_far { let_go() }
+    return
+  }
+
   if last.held_back.is_empty() and not is_sideways(point - last.at) { return }
-  is_far = point.distance_to(last.at) * event.width / stage.width > scroll_slack
   @stroke = Stroke {
     ..last,
     held_back: last.held_back + [point],

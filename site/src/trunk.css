@@ -10,6 +10,8 @@
   -webkit-tap-highlight-color: transparent;
 }
 
+.zoomed { touch-action: pan-x pan-y pinch-zoom }
+
 .trunk:focus { outline: none }
 .trunk:focus-visible { outline: 2px dashed #fffbe9; outline-offset: -6px; border-radius: 1rem }
 

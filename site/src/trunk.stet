@@ -4,11 +4,13 @@ import ./acorn
 import ./grid
 import ./hand
 import ./stage { center_of, radius_of }
+import ./viewport
 import ./world
 
 pub view Trunk() {
   <svg
     class="trunk"
+    class.zoomed={viewport.is_zoomed}
     viewBox="0 0 {stage.width} {stage.height}"
     role="application"
     aria-label="The oak's trunk"
