@@ -1,5 +1,5 @@
 import test_tabs { BrowserTab, becomes_true, css, wait }
-import ./helpers { by_color, click_at, has_acorn, oak_on, open_with, trunk }
+import ./helpers { by_color, click_at, has_acorn, oak_on, open_with, saved_oak, trunk }
 
 with test_tabs
 
@@ -217,4 +217,23 @@ test "a finger that lifts behind a dialog doesn't block the next tap" {
   tab.finger_down(trunk, 120, 190)
   tab.finger_up()
   expect holes_made(tab) == 1
+}
+
+fn ringed(tab: BrowserTab) -> Cell? {
+  if tab.count(css(".aim")) == 0 { return none }
+  x = try tab.attribute(css(".aim"), "cx")?.to_float()
+  y = try tab.attribute(css(".aim"), "cy")?.to_float()
+  stage.cell_under(Point(x, y))
+}
+
+test "once the page has scrolled under the mouse, a click drills the tile that's ringed" {
+  tab = open_with(oak_on(0, []))
+  tab.resize(900, 800)
+  tab.point_at(trunk, 360, 190)
+  tab.scroll_by(trunk, 0, 100)
+  wait(1s)
+  cell = ringed(tab) else panic("no tile is ringed")
+  tab.pointer_down()
+  tab.pointer_up()
+  expect saved_oak(tab).holes.keys() == [cell]
 }

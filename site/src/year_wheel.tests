@@ -301,3 +301,31 @@ test "after a click on the wheel, the keys go on from that date, and don't drill
 
   expect words(tab) == "Go to 20 November, year 1"
 }
+
+// Clicks without moving the mouse, and expects the date that the words gave, or else no change.
+fn expect_click_as_named(tab: BrowserTab) {
+  wait(1s)
+  named = words(tab).cut_text("Go to ").1.map(it => it.replace("year", "Year")) else date(tab)
+  tab.pointer_down()
+  tab.pointer_up()
+  expect date(tab) == named
+}
+
+test "once the page has scrolled under the mouse, a click goes to the date that's named" {
+  set_time_limit(120s)
+  tab = open_owl()
+  tab.resize(900, 800)
+  point_at(tab, place_of("31 October"))
+  tab.scroll_by(wheel, 0, -40)
+  expect_click_as_named(tab)
+}
+
+test "once the preview's end has shifted the wheel, a click goes to the date that's named" {
+  set_time_limit(120s)
+  tab = open_owl()
+  tab.resize(900, 800)
+  tab.click("See it ripe")
+  click(tab, place_of("21 October"))
+  expect date(tab) == "21 October, Year 1"
+  expect_click_as_named(tab)
+}
