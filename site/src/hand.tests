@@ -1,3 +1,4 @@
+import random
 import test_tabs { BrowserTab, becomes_true, css, wait }
 import ./helpers { by_color, click_at, has_acorn, oak_on, open_with, saved_oak, trunk }
 
@@ -236,4 +237,36 @@ test "once the page has scrolled under the mouse, a click drills the tile that's
   tab.pointer_down()
   tab.pointer_up()
   expect saved_oak(tab).holes.keys() == [cell]
+}
+
+test "whatever happens between pointing and clicking, just the ringed tile is drilled" {
+  set_time_limit(180s)
+  tab = open_with(oak_on(0, []))
+  var rng = random.new(each(1, 2)), drilled = Set<Cell>()
+  for round in 0..12 {
+    tab.resize(900, 800)
+    tab.focus(trunk)
+    at = Point(F64(rng.between(200, 520)), F64(rng.between(380, 580)))
+    tab.point_at(trunk, at.x, at.y)
+    before = tab.bounding_box(trunk)
+    match round % 4 {
+      0 => tab.scroll_by(trunk, 0, F64(rng.between(-60, 60)))
+      1 => tab.resize(900 + rng.between(-60, 60), 800 + rng.between(-40, 40))
+      2 => tab.press_in("Chalk first", "1")  // The trunk loses the focus.
+      else => for _ in 0..=rng.below(3) { tab.press("up") }
+    }
+
+    wait(1s)
+    cell = ringed(tab) else panic("no tile is ringed")
+
+    // Unless the keys have moved it, the ring stays with the mouse.
+    now = tab.bounding_box(trunk)
+    mouse = at * (before.width / stage.width) + Point(before.x - now.x, before.y - now.y)
+    gap = stage.center_of(cell).distance_to(mouse * (stage.width / now.width))
+    expect round % 4 == 3 or gap < 19.0
+    tab.pointer_down()
+    tab.pointer_up()
+    drilled.add(cell)
+    expect Set.of(saved_oak(tab).holes.keys()) == drilled
+  }
 }

@@ -1,3 +1,4 @@
+import random
 import test_tabs { BrowserTab, becomes_true, css, wait }
 import ./helpers {
   by_color, click_at, date, has_acorn, marks, oak_on, open_with, saved_oak, sketched,
@@ -328,4 +329,24 @@ test "once the preview's end has shifted the wheel, a click goes to the date tha
   click(tab, place_of("21 October"))
   expect date(tab) == "21 October, Year 1"
   expect_click_as_named(tab)
+}
+
+test "whatever happens between pointing and clicking, the wheel goes just where it says" {
+  set_time_limit(180s)
+  tab = open_with(oak_on(0, []))
+  var rng = random.new(each(1, 2))
+  for round in 0..12 {
+    if tab.is_checked("See it ripe") { tab.press("v") }
+    tab.resize(900, 800)
+    tab.focus(wheel)
+    point_at(tab, dial.point_at(F64(rng.below(365)) + 0.5, 82))
+    match round % 4 {
+      0 => tab.scroll_by(wheel, 0, F64(rng.between(-40, -10)))
+      1 => tab.resize(900 + rng.between(-60, 60), 800)
+      2 => tab.press("v")
+      else => for _ in 0..=rng.below(3) { tab.press("right") }
+    }
+
+    expect_click_as_named(tab)
+  }
 }
