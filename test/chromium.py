@@ -55,7 +55,7 @@ class Phone:
             assert time.time() < deadline, f"never true: {script}"
             time.sleep(0.02)
 
-    def open(self, width, height, path="/", is_mobile=True):
+    def open(self, width, height, is_mobile=True):
         """A newcomer's visit. Asking for less motion makes the owl start paused."""
         if self.context:
             self.call("Target.disposeBrowserContext", browserContextId=self.context)
@@ -65,19 +65,19 @@ class Phone:
         self.call("Emulation.setDeviceMetricsOverride", width=width, height=height, deviceScaleFactor=1, mobile=is_mobile)
         self.call("Emulation.setTouchEmulationEnabled", enabled=is_mobile, maxTouchPoints=5)
         self.call("Emulation.setEmulatedMedia", features=[{"name": "prefers-reduced-motion", "value": "reduce"}])
-        self.call("Page.navigate", url=self.address + path)
+        self.call("Page.navigate", url=self.address)
         self.wait_until("!!document.querySelector('.trunk')")
         self.rest()
 
-    def open_bare(self, width, height):
-        self.open(width, height)
+    def open_bare(self, width, height, **device):
+        self.open(width, height, **device)
         for name in ["Another oak", "A bare oak"]:
             self.choose(name)
         self.ask("scrollTo(0, 0)")
         self.rest()
 
-    def open_with(self, width, height, oak, **device):
-        self.open(width, height, **device)
+    def open_with(self, width, height, oak):
+        self.open(width, height)
         self.ask(f"localStorage.oak = {json.dumps(json.dumps(oak))}; window.is_old = true")
         self.call("Page.reload")
         self.wait_until("!window.is_old && !!document.querySelector('.trunk')")
@@ -152,9 +152,13 @@ class Phone:
         self.touch("End")
         self.rest()
 
-    def zoom(self, factor):
-        """Pinches the middle of a phone's trunk, as a trackpad would, which gives just this factor."""
-        x, y = 195 / self.scale, 400 / self.scale
+    def mouse(self, kind, point, **details):
+        x, y = point[0] / self.scale, point[1] / self.scale
+        self.call("Input.dispatchMouseEvent", type="mouse" + kind, x=x, y=y, **details)
+
+    def zoom(self, factor, middle=(195, 400)):
+        """Pinches as a trackpad would, which gives just this factor."""
+        x, y = middle[0] / self.scale, middle[1] / self.scale
         self.call("Input.synthesizePinchGesture", x=x, y=y, scaleFactor=factor, gestureSourceType="mouse")
         self.rest()
 

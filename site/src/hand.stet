@@ -1,6 +1,7 @@
 // What the person is doing: the tool that they've chosen, and the stroke that they're making with
 // it.
 import browser
+import page
 import ./acorn { Width }
 import ./grid { Cell, Direction }
 import ./oak { Refusal }
@@ -40,6 +41,10 @@ pub var refusal: Refusal? = none
 
 var stroke: Stroke? = none
 
+// The mouse's spot on the screen, while it's over the trunk. It has the aim unless the arrows do.
+var mouse: Point? = none
+var is_keyed = false
+
 pub live aimed_cells: List<Cell> = if @aim is some(cell) { with_mirror_image(cell) } else { [] }
 
 pub fn choose(tool: Tool) {
@@ -56,7 +61,11 @@ pub fn pointer_down(event: PointerEvent) {
   // This finger has come to stop a glide.
   if event.touch and viewport.is_moving { return let_go() }
 
-  @stroke = Stroke { pointer: event.id, at: point_in_scene(event) }
+  // A click is for the ringed tile, even if that isn't the one under the mouse.
+  point = point_in_scene(event)
+  if not event.touch and cell_under(point) is some(cell) and @aim != cell { return work_at_aim() }
+
+  @stroke = Stroke { pointer: event.id, at: point }
   if not event.touch { begin_stroke() }
 }
 
@@ -77,13 +86,39 @@ pub action wait_out_double_click() {
   await sleep(500ms)
 }
 
+// The page may have brought the trunk to the mouse, so this doesn't take the aim from the arrows.
+pub fn pointer_enter(event: PointerEvent) {
+  if event.touch { return }
+  viewport.watch()
+  @mouse = viewport.spot_of(event)
+  aim_by_mouse()
+}
+
+task follow_mouse {
+  run while @mouse is not none
+  restart on viewport.frame
+
+  await page.watch_rect(".trunk", _ => aim_by_mouse())
+}
+
+fn aim_by_mouse() {
+  if not @is_keyed { @aim = cell_under_mouse() }
+}
+
+fn cell_under_mouse() -> Cell? {
+  place = try viewport.place_in(".trunk", try @mouse)
+  cell_under(Point(place.x * stage.width, place.y * stage.height))
+}
+
 pub fn pointer_move(event: PointerEvent) {
   point = point_in_scene(event)
   @aim = cell_under(point)
+  @is_keyed = false
+  if not event.touch { @mouse = viewport.spot_of(event) }
   last = copy @stroke else return
   if last.pointer != event.id { return }
   if last.has_begun { return extend_stroke(point) }
-  pixels = point.distance_to(last.at) * event.width / stage.width * viewport.scale
+  pixels = point.distance_to(last.at) * event.width / stage.width * viewport.frame.scale
   is_far = pixels > scroll_slack
 
   // On a page that's pinched in, a drag is for looking around.
@@ -126,13 +161,20 @@ pub fn end_stroke() {
   sketching.end_step()
 }
 
+pub fn pointer_leave(event: PointerEvent) {
+  if not event.touch { @mouse = none }
+  let_go()
+}
+
 pub fn let_go() {
   end_stroke()
-  @aim = none
+  @is_keyed = false
+  aim_by_mouse()
 }
 
 // The first arrow key aims at the middle of the trunk.
 pub fn move_aim(direction: Direction) {
+  @is_keyed = true
   @aim = if @aim is some(cell) { grid.neighbor(cell, direction) } else { grid.cell_count / 2 }
 }
 

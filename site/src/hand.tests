@@ -261,8 +261,8 @@ test "whatever happens between pointing and clicking, just the ringed tile is dr
 
     // Unless the keys have moved it, the ring stays with the mouse.
     now = tab.bounding_box(trunk)
-    mouse = at * (before.width / stage.width) + Point(before.x - now.x, before.y - now.y)
-    gap = stage.center_of(cell).distance_to(mouse * (stage.width / now.width))
+    spot = at * (before.width / stage.width) + Point(before.x - now.x, before.y - now.y)
+    gap = stage.center_of(cell).distance_to(spot * (stage.width / now.width))
     expect round % 4 == 3 or gap < 19.0
     tab.pointer_down()
     tab.pointer_up()

@@ -20,7 +20,8 @@ pub view Trunk() {
     on.pointermove={hand.pointer_move(event)}
     on.pointerup={hand.pointer_up()}
     on.pointercancel={hand.let_go()}
-    on.pointerleave={hand.let_go()}
+    on.pointerenter={hand.pointer_enter(event)}
+    on.pointerleave={hand.pointer_leave(event)}
     on.lostpointercapture={hand.end_stroke()}
     on.blur={hand.let_go()}
     on.keydown.up.prevent={hand.move_aim(:up)}

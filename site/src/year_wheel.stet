@@ -1,19 +1,25 @@
 // The year as a ring of tiles, with a hand that points to today. Choosing a tile goes to its date.
+import page
 import widgets/list_keys
 import ./acorn { Acorn }
 import ./calendar { Day, Month, date_of, days_in_year, is_harvest, is_ripe, month_of, year_of_next }
 import ./dial { days_per_tile, first_day_of, tile_count, tile_of }
 import ./hand
 import ./stage { Point }
+import ./viewport
 import ./world
 
 fn degrees_at(day: F64) -> F64 { (day * 360.0 / F64(days_in_year)).round_to(1) }
 
 fn degrees_of_tile(first: Day) -> F64 { degrees_at(F64(first) + F64(days_per_tile) / 2.0) }
 
+// The place is given as shares of the wheel's width and height.
+fn tile_in(place: Point) -> dial.Tile? {
+  dial.tile_under((place - Point(0.5, 0.5)) * 2.0 * dial.outer_radius)
+}
+
 fn tile_at(event: PointerEvent) -> dial.Tile? {
-  from_middle = Point(event.x / event.width - 0.5, event.y / event.height - 0.5)
-  dial.tile_under(from_middle * 2.0 * dial.outer_radius)
+  tile_in(Point(event.x / event.width, event.y / event.height))
 }
 
 pub view YearWheel(day: Day, year: Int) {
@@ -26,7 +32,10 @@ pub view YearWheel(day: Day, year: Int) {
   var keyed: dial.Tile? = none
   live lit = if @pointed is none { @keyed } else { @pointed }
 
-  // A click's own position is rounded to whole pixels, which could put it on the next tile.
+  // The mouse's spot on the screen, while it's over the wheel.
+  var mouse: Point? = none
+
+  // A finger's light has gone out by the time of its click, so this keeps the tile.
   var pressed: dial.Tile? = none
 
   // Unlike Tab, a click that brings the focus leaves no tile lit for Enter to choose.
@@ -43,6 +52,32 @@ pub view YearWheel(day: Day, year: Int) {
 
   fn step(move: list_keys.Move) {
     if list_keys.item_after(move, @tile, tile_count, :wrap, _ => true) is some(next) { light(next) }
+  }
+
+  task follow_mouse {
+    run while @mouse is not none
+    restart on viewport.frame
+
+    await page.watch_rect(".dial", _ => point_by_mouse())
+  }
+
+  // The page may have brought the wheel to the mouse, so this doesn't take the light from the keys.
+  fn point_by_mouse() {
+    spot = @mouse else return
+    place = viewport.place_in(".dial", spot) else return
+    if @pointed is not none or @keyed is none { @pointed = tile_in(place) }
+  }
+
+  fn point(event: PointerEvent) {
+    @pointed = tile_at(event)
+    if not event.touch { @mouse = viewport.spot_of(event) }
+  }
+
+  // On the ring, a press is for the tile that's lit, even if that isn't the one under the mouse.
+  fn press(event: PointerEvent) {
+    if event.touch { point(event) }
+    @pointed = if tile_at(event) is none { none } else { @lit }
+    @pressed = @pointed
   }
 
   // The second half of a double click could slip back by a tile, and so go on by a year.
@@ -69,10 +104,19 @@ pub view YearWheel(day: Day, year: Int) {
       aria-valuenow={@tile}
       aria-valuetext={@destination}
       tabindex="0"
-      on.pointermove={@pointed = tile_at(event)}
-      on.pointerleave={@pointed = none}
-      on.pointerdown={@pressed = tile_at(event)}
-      on.pointerup={if @pressed is not none { @pressed = tile_at(event) }}
+      on.pointerenter={
+        if event.touch { return }
+        viewport.watch()
+        @mouse = viewport.spot_of(event)
+        point_by_mouse()
+      }
+      on.pointermove={point(event)}
+      on.pointerleave={
+        @pointed = none
+        if not event.touch { @mouse = none }
+      }
+      on.pointerdown={press(event)}
+      on.pointerup={if @pressed is not none { press(event) }}
       on.mousedown={
         @was_clicked = true
         @keyed = none
@@ -82,6 +126,7 @@ pub view YearWheel(day: Day, year: Int) {
       on.blur={
         @was_clicked = false
         @keyed = none
+        point_by_mouse()
       }
       on.keydown.left.prevent={step(:previous)}
       on.keydown.right.prevent={step(:next)}

@@ -350,3 +350,14 @@ test "whatever happens between pointing and clicking, the wheel goes just where 
     expect_click_as_named(tab)
   }
 }
+
+test "a wheel that moves under a resting mouse doesn't take the light from the keys" {
+  tab = open_with(oak_on(0, []))
+  tab.resize(900, 800)
+  tab.focus(wheel)
+  point_at(tab, star)
+  tab.press("right")
+  tab.scroll_by(wheel, 0, -20)
+  wait(1s)
+  expect words(tab) == "Go to 20 November, year 1"
+}
