@@ -95,3 +95,16 @@ test "a swipe that wavers sideways before it scrolls uses no tool" {
   tab.finger_up()
   expect tab.bounding_box(trunk).y < top and contents(tab) == 0
 }
+
+test "scrolling with the mouse's button held drills nothing more" {
+  tab = open_ready_for(:drilling)
+  tab.point_at(trunk, 360, 190)
+  tab.pointer_down()
+  tab.scroll_by(trunk, 0, 100)
+  wait(1s)
+
+  // A hand is never quite still.
+  tab.point_at(trunk, 361, 375)
+  tab.pointer_up()
+  expect contents(tab) == 1
+}
