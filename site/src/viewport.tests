@@ -108,3 +108,30 @@ test "scrolling with the mouse's button held drills nothing more" {
   tab.pointer_up()
   expect contents(tab) == 1
 }
+
+test "a stroke goes no further once the page has moved under it, whatever moved it" {
+  set_time_limit(180s)
+  tab = open_ready_for(each(Work.all))
+  for row, (is_finger, is_scroll) in [(false, false), (false, true), (true, false), (true, true)] {
+    y = 294.0 + F64(row) * 104.0
+    if is_finger {
+      tab.finger_down(trunk, 120, y)
+    } else {
+      tab.point_at(trunk, 120, y)
+      tab.pointer_down()
+    }
+
+    before = saved_oak(tab)
+    if is_scroll { tab.scroll_by(trunk, 0, 30) } else { tab.resize(400 + row * 10, 844) }
+    wait(1s)
+    if is_finger {
+      tab.finger_up()
+    } else {
+      tab.point_at(trunk, 180, y)
+      tab.pointer_up()
+    }
+
+    expect saved_oak(tab) == before
+    wait(1s)
+  }
+}
