@@ -26,6 +26,7 @@ const stroke_step = 10.0
 
 data Stroke {
   pointer: Int,
+  trunk_place: Point?,
   at: Point,
   held_back: List<Point> = [],
   has_slid: Bool = false,
@@ -65,7 +66,7 @@ pub fn pointer_down(event: PointerEvent) {
   point = point_in_scene(event)
   if not event.touch and cell_under(point) is some(cell) and @aim != cell { return work_at_aim() }
 
-  @stroke = Stroke { pointer: event.id, at: point }
+  @stroke = Stroke { pointer: event.id, trunk_place: trunk_place(), at: point }
   if not event.touch { begin_stroke() }
 }
 
@@ -187,8 +188,12 @@ fn point_in_scene(event: PointerEvent) -> Point {
   Point(event.x, event.y) * (stage.width / event.width)
 }
 
+// This changes whenever the trunk moves on the screen.
+fn trunk_place() -> Point? { viewport.place_in(".trunk", Point(0, 0)) }
+
 fn extend_stroke(to: Point) {
   last = copy @stroke else return
+  if trunk_place() != last.trunk_place { return end_stroke() }
   if not last.has_begun and cell_under(last.at) is some(cell) { begin_work_at(cell) }
   steps = (last.at.distance_to(to) / stroke_step).ceil().to_int_clamped(0, 500)
   way = List.filled_by(steps, step => last.at.toward(to, F64(step + 1) / F64(steps)))
