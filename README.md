@@ -35,6 +35,7 @@ And this is how it behaves, with every tool on the trunk:
 - A touch uses no tool, however it goes on, if it lands while the page is moving or within a fifth of a second after.
 - A pinch uses no tool, wherever its fingers are. So a finger's stroke is held back until it lifts, or until a quarter of a second after it has slid 16 px. A second finger that lands by then cancels the whole stroke. One that lands later stops it, and what it has already made stays.
 - While the page is pinched in by any amount, a finger's drag only moves the view, and a tap uses the tool. A finger that slides less than about 16 px has tapped.
+- A pen follows a finger's rules, but where it doesn't scroll the page, its stroke can begin in any direction.
 - A stroke ends if the page moves under it, as it does if you scroll with the button held.
 - When the page moves under a resting mouse, the trunk's ring and the wheel's light stay with the mouse, unless the arrows have moved them since. Either way, a click on any tile acts on the one that's ringed or lit.
 

@@ -59,15 +59,16 @@ pub fn pointer_down(event: PointerEvent) {
   is_alone = is_first_finger(event) and (@stroke?.pointer else event.id) == event.id
   if event.button != 0 or not is_alone or wait_out_double_click.running { return let_go() }
 
-  // This finger has come to stop a glide.
-  if event.touch and viewport.is_moving { return let_go() }
+  // On a tablet, a pen scrolls as a finger does. One that lands on a glide has come to stop it.
+  may_scroll = event.touch or event.pen
+  if may_scroll and viewport.is_moving { return let_go() }
 
   // A click is for the ringed tile, even if that isn't the one under the mouse.
   point = point_in_scene(event)
-  if not event.touch and cell_under(point) is some(cell) and @aim != cell { return work_at_aim() }
+  if not may_scroll and cell_under(point) is some(cell) and @aim != cell { return work_at_aim() }
 
   @stroke = Stroke { pointer: event.id, trunk_place: trunk_place(), at: point }
-  if not event.touch { begin_stroke() }
+  if not may_scroll { begin_stroke() }
 }
 
 // Whether no other finger was down, anywhere on the screen. It's always true of a mouse.
@@ -128,7 +129,7 @@ pub fn pointer_move(event: PointerEvent) {
     return
   }
 
-  if last.held_back.is_empty() and not is_sideways(point - last.at) { return }
+  if last.held_back.is_empty() and not starts_stroke(point - last.at, event.pen) { return }
   @stroke = Stroke {
     ..last,
     held_back: last.held_back + [point],
@@ -149,7 +150,11 @@ fn begin_stroke() {
   for point in [last.at] + last.held_back { extend_stroke(point) }
 }
 
-fn is_sideways(swipe: Point) -> Bool { swipe.x.abs() > max(swipe.y.abs(), finger_slack) }
+// A finger has to set off sideways, but a pen that the browser leaves alone may go any way.
+fn starts_stroke(swipe: Point, is_pen: Bool) -> Bool {
+  if is_pen { return swipe.x.hypot(swipe.y) > finger_slack }
+  swipe.x.abs() > max(swipe.y.abs(), finger_slack)
+}
 
 pub fn pointer_up() {
   begin_stroke()
