@@ -361,3 +361,28 @@ test "a wheel that moves under a resting mouse doesn't take the light from the k
   wait(1s)
   expect words(tab) == "Go to 20 November, year 1"
 }
+
+test "Enter on today's tile stays at today, and the tile before it is next year's" {
+  set_time_limit(120s)
+  tab = open_owl()
+  tab_to_wheel(tab)
+  named = words(tab)
+  tab.press("enter")
+  expect date(tab) == "15 October, Year 1" and saved_oak(tab) == starters.first_oak()
+  expect named == "Pause here: 15 October, year 1" and spoken(tab) == named
+  tab.press("left")
+  expect words(tab) == "Go to 6 October, year 2"
+  tab.press("enter")
+  expect date(tab) == "6 October, Year 2"
+}
+
+test "on 16 November, the star pauses a playing owl with every hole full" {
+  set_time_limit(120s)
+  tab = open_owl()
+  for button in ["Skip to the ripe days", "Play"] { tab.click(button) }
+
+  expect becomes_true(5s, () => date(tab) == "16 November, Year 1")
+  click(tab, star)
+  expect date(tab) == "16 November, Year 1" and tab.is_visible("Play")
+  expect tab.count(css(".set .acorn")) == 291
+}
