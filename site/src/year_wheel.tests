@@ -1,3 +1,4 @@
+import json
 import random
 import test_tabs { BrowserTab, becomes_true, css, wait }
 import ./helpers {
@@ -385,4 +386,36 @@ test "on 16 November, the star pauses a playing owl with every hole full" {
   click(tab, star)
   expect date(tab) == "16 November, Year 1" and tab.is_visible("Play")
   expect tab.count(css(".set .acorn")) == 291
+}
+
+type Means = mouse | finger | keys
+
+test "today's own tile only pauses and ends the preview, on each of its days and by any means" {
+  set_time_limit(180s)
+  (first, means) = (each(0, 75, 360), each(Means.all))
+  tab = open_with(oak_on(0, []))
+  at = dial.point_at(F64(first) + 2.5, 75)
+  for today in reverse first..first + 5 {
+    tree = sketched(oak_on(today, [:green, :gold]), [40])
+    tab.store(:local, "oak", json.encode(tree))
+    for key in ["p", "v"] { tab.press_in("Help", key) }
+
+    expect tab.is_visible("Pause") and tab.is_checked("See it ripe")
+    match means {
+      :mouse => point_at(tab, at)
+      :finger => tab.finger_down(wheel, at.x, at.y)
+      :keys => tab_to_wheel(tab)
+    }
+
+    named = words(tab)
+    match means {
+      :mouse => click(tab, at)
+      :finger => tab.finger_up()
+      :keys => tab.press("enter")
+    }
+
+    wait(1s)
+    expect saved_oak(tab) == tree and tab.is_visible("Play") and not tab.is_checked("See it ripe")
+    expect named == "Pause here: {date_of(today)}, year 1"
+  }
 }
