@@ -23,6 +23,13 @@ pub fn tile_of(day: Day) -> Tile {
   day / days_per_tile
 }
 
+// Today's own tile stands for today, and any other for the first of its days.
+pub fn day_for(tile: Tile, today: Day) -> Day {
+  claim result == if tile * 5 <= today < tile * 5 + 5 { today } else { tile * 5 }
+
+  if tile == tile_of(today) { today } else { first_day_of(tile) }
+}
+
 pub fn point_at(day: F64, radius: F64) -> Point {
   angle = day / F64(days_in_year) * tau
   Point(angle.sin(), -angle.cos()) * radius

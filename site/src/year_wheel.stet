@@ -42,8 +42,9 @@ pub view YearWheel(day: Day, year: Int) {
   var was_clicked = false
 
   live tile = @lit else tile_of(day)
-  live first_day = first_day_of(@tile)
-  live destination = "{date_of(@first_day)}, year {year_of_next(@first_day, day, year)}"
+  live goal = dial.day_for(@tile, day)
+  live destination = "{date_of(@goal)}, year {year_of_next(@goal, day, year)}"
+  live words = if @goal == day { "Pause here: {@destination}" } else { "Go to {@destination}" }
 
   fn light(tile: dial.Tile) {
     @keyed = tile
@@ -84,11 +85,11 @@ pub view YearWheel(day: Day, year: Int) {
   fn click(event: PointerEvent) {
     chosen = @pressed.take() else return
     if event.click_count > 1 or hand.wait_out_double_click.running { return }
-    world.stop_at(first_day_of(chosen))
+    world.stop_at(dial.day_for(chosen, day))
   }
 
   fn enter() {
-    if @lit is not none { world.stop_at(@first_day) }
+    if @lit is not none { world.stop_at(@goal) }
   }
 
   <div class="wheel">
@@ -102,7 +103,7 @@ pub view YearWheel(day: Day, year: Int) {
       aria-valuemin="0"
       aria-valuemax={tile_count - 1}
       aria-valuenow={@tile}
-      aria-valuetext={@destination}
+      aria-valuetext={if @goal == day { @words } else { @destination }}
       tabindex="0"
       on.pointerenter={
         if event.touch { return }
@@ -137,11 +138,11 @@ pub view YearWheel(day: Day, year: Int) {
         for month in Month.all { <Initial month={month}/> }
       </g>
       <path class="hand" d="M0-66l6 10h-12z" transform="rotate({degrees_at(F64(day) + 0.5)})"/>
-      if @lit is not none { <Light first={@first_day}/> }
+      if @lit is not none { <Light first={first_day_of(@tile)}/> }
     </svg>
     <p><b class="date">{date_of(day)}</b><small class="year">"Year {year}"</small></p>
     <p class="destination" class.named={@lit is not none}>
-      if @lit is none { "Pick a date on the wheel." } else { "Go to {@destination}" }
+      if @lit is none { "Pick a date on the wheel." } else { {@words} }
     </p>
     <p id="wheel-keys" class="sr-only">"Pick with the left and right arrows, and go with Enter."</p>
   </div>

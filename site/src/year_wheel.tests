@@ -102,16 +102,17 @@ test "going to a date in the middle of a move leaves the bird nothing to act out
 }
 
 test "a date that has passed is next year's, and today's only pauses" {
-  (today, tile, found) = each(
-    (44, "1 October", "1 October, Year 2"),
-    (44, "11 October", "11 October, Year 2"),
-    (40, "11 October", "11 October, Year 1"),
-    (364, "1 September", "1 September, Year 2"),
+  (today, tile, verb, found) = each(
+    (44, "1 October", "Go to", "1 October, Year 2"),
+    (45, "11 October", "Go to", "11 October, Year 2"),
+    (44, "11 October", "Pause here:", "15 October, Year 1"),
+    (40, "11 October", "Pause here:", "11 October, Year 1"),
+    (364, "1 September", "Go to", "1 September, Year 2"),
   )
 
   tab = open_with(oak_on(today, [:green]))
   point_at(tab, place_of(tile))
-  expect words(tab) == "Go to {found.replace("Year", "year")}"
+  expect words(tab) == "{verb} {found.replace("Year", "year")}"
   click(tab, place_of(tile))
   expect date(tab) == found and tab.is_visible("Play")
 }
@@ -199,8 +200,10 @@ test "the calendar goes on under the pointer, and the words keep up with it" {
   tab = open_with(oak_on(44, [:green]))
   point_at(tab, place_of("21 October"))
   expect becomes_true(10s, () => date(tab) == "21 October, Year 1")
-  expect words(tab) == "Go to 21 October, year 1"
-  expect becomes_true(10s, () => date(tab) == "22 October, Year 1")
+  expect words(tab) == "Pause here: 21 October, year 1"
+  expect becomes_true(10s, () => date(tab) == "25 October, Year 1")
+  expect words(tab) == "Pause here: 25 October, year 1"
+  expect becomes_true(10s, () => date(tab) == "26 October, Year 1")
   expect words(tab) == "Go to 21 October, year 2"
 }
 
@@ -213,7 +216,7 @@ test "Tab lights today's tile, the arrows light the next, and Enter goes there" 
   tab = open_owl()
   tab.press_in("See it ripe", "tab")
   expect tab.is_focused(wheel) and tab.attribute(css(".lit"), "transform") == "rotate(41.9)"
-  expect words(tab) == "Go to 11 October, year 2" and spoken(tab) == "11 October, year 2"
+  expect words(tab) == "Pause here: 15 October, year 1" and spoken(tab) == words(tab)
   for key in ["right", "right", "right", "left"] { tab.press(key) }
 
   expect words(tab) == "Go to 21 October, year 1" and spoken(tab) == "21 October, year 1"
@@ -234,7 +237,8 @@ test "the arrows go all the way round in both directions, and change nothing" {
   for presses in 1..=73 {
     tab.press(key)
     day = (100 + presses * days) % 365
-    expect spoken(tab) == "{date_of(day)}, year {if day >= 100 { 1 } else { 2 }}"
+    named = "{date_of(day)}, year {if day >= 100 { 1 } else { 2 }}"
+    expect spoken(tab) == if day == 100 { "Pause here: {named}" } else { named }
   }
 
   expect saved_oak(tab) == before
@@ -244,7 +248,7 @@ test "the pointer or the keys light one tile, whichever was used last" {
   tab = open_with(oak_on(0, []))
   point_at(tab, star)
   tab_to_wheel(tab)
-  expect words(tab) == "Go to 1 September, year 1"
+  expect words(tab) == "Pause here: 1 September, year 1"
   point_at(tab, place_of("25 March"))
   expect words(tab) == "Go to 25 March, year 1" and tab.count(css(".lit")) == 1
   tab.press("right")
@@ -301,7 +305,7 @@ test "after a click on the wheel, the keys go on from that date, and don't drill
   expect date(tab) == "20 November, Year 1" and saved_oak(tab).holes.is_empty()
   for key in ["tab", "shift+tab"] { tab.press(key) }
 
-  expect words(tab) == "Go to 20 November, year 1"
+  expect words(tab) == "Pause here: 20 November, year 1"
 }
 
 // Clicks without moving the mouse, and expects the date that the words gave, or else no change.
