@@ -423,3 +423,26 @@ test "today's own tile only pauses and ends the preview, on each of its days and
     expect named == "Pause here: {date_of(today)}, year 1"
   }
 }
+
+test "if today's tile becomes yesterday's during a press, the wheel still only pauses" {
+  tab = open_with(oak_on(44, [:green]))
+  point_at(tab, place_of("11 October"))
+  expect words(tab) == "Pause here: 15 October, year 1"
+  tab.pointer_down()
+  expect becomes_true(2s, () => date(tab) == "16 October, Year 1")
+  tab.pointer_up()
+  expect date(tab) == "16 October, Year 1" and tab.is_visible("Play")
+}
+
+test "a tab that has missed another's days doesn't go a year past the date that it names" {
+  (presses, other_day) = each((0, 52), (2, 52), (0, 10))
+  tab = open_with(oak_on(44, [:green]))
+  tab_to_wheel(tab)
+  for _ in 0..presses { tab.press("right") }
+
+  other = oak_on(other_day, [:green])
+  tab.store(:local, "oak", json.encode(other), is_heard: false)
+  tab.press("enter")
+  expect saved_oak(tab) == other and tab.is_visible("Play")
+  expect date(tab) == "{date_of(other_day)}, Year 1"
+}
