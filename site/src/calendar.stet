@@ -3,6 +3,7 @@
 pub const days_in_year = 365
 
 pub type Day = Int where 0 <= it < days_in_year
+pub data Date { year: Int, day: Day }
 
 // The picture is ripe from 15 to 19 November, and fallen acorns sprout on 21 March.
 pub const first_ripe_day = 75

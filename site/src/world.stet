@@ -5,7 +5,7 @@ import storage
 import widgets/toasts
 import ./acorn { Acorn, Width, freshest }
 import ./backup
-import ./calendar { Day, is_harvest, is_ripe }
+import ./calendar { Date, Day, is_harvest, is_ripe }
 import ./chains { in_chains }
 import ./day_rules
 import ./dialogs
@@ -155,9 +155,28 @@ pub fn skip_to(day: Day) {
 }
 
 // Unlike a skip, this leaves the calendar paused.
-pub fn stop_at(day: Day) {
-  skip_to(day)
+pub fn stop_at(date: Date) {
+  (shown, helps) = (Date { year: @tree.year, day: @day }, @is_helped)
+  tend(it => go_on_to(edit it, date, shown, helps))
+  sketching.end_preview()
+  catch_up()
   @is_playing = false
+}
+
+// The saved oak may be past the date that the page has shown, if another tab has played on.
+fn go_on_to(edit tree: Oak, date: Date, shown: Date, is_helped: Bool) {
+  spec days = (date.year - old tree.year) * 365 + date.day - old tree.day
+
+  // It goes to just that date, if that's in the coming year and isn't the page's today.
+  claim if date != shown and 0 <= days < 365 {
+    tree.year == date.year
+      and tree.day == date.day
+      and identical(tree, played_on(old tree, days, is_helped))
+  } else {
+    identical(tree, old tree)
+  }
+
+  pass_days_until(edit tree, date.day, is_helped)
 }
 
 fn pass_days_until(edit tree: Oak, day: Day, is_helped: Bool) {

@@ -2,7 +2,9 @@
 import page
 import widgets/list_keys
 import ./acorn { Acorn }
-import ./calendar { Day, Month, date_of, days_in_year, is_harvest, is_ripe, month_of, year_of_next }
+import ./calendar {
+  Date, Day, Month, date_of, days_in_year, is_harvest, is_ripe, month_of, year_of_next,
+}
 import ./dial { days_per_tile, first_day_of, tile_count, tile_of }
 import ./hand
 import ./stage { Point }
@@ -46,6 +48,11 @@ pub view YearWheel(day: Day, year: Int) {
   live destination = "{date_of(@goal)}, year {year_of_next(@goal, day, year)}"
   live words = if @goal == day { "Pause here: {@destination}" } else { "Go to {@destination}" }
 
+  fn date_for(tile: dial.Tile) -> Date {
+    next = dial.day_for(tile, day)
+    Date { year: year_of_next(next, day, year), day: next }
+  }
+
   fn light(tile: dial.Tile) {
     @keyed = tile
     @pointed = none
@@ -85,11 +92,11 @@ pub view YearWheel(day: Day, year: Int) {
   fn click(event: PointerEvent) {
     chosen = @pressed.take() else return
     if event.click_count > 1 or hand.wait_out_double_click.running { return }
-    world.stop_at(dial.day_for(chosen, day))
+    world.stop_at(date_for(chosen))
   }
 
   fn enter() {
-    if @lit is not none { world.stop_at(@goal) }
+    if @lit is not none { world.stop_at(date_for(@tile)) }
   }
 
   <div class="wheel">
