@@ -52,6 +52,7 @@ And this is how it behaves:
 - Any tile but today's stands for the first of its five days, and the whole star for 15 November. Anywhere else on the ring or the letters counts for the nearest tile. The middle and the corners do nothing.
 - Time never goes back, so a date that has passed leads to next year's. The words for a lit tile give the year as well as the date.
 - Today's own tile only pauses and ends the preview, on any of its five days. Its words are "Pause here", with today's date and year.
+- If the date that was named goes by during the press, or has gone by in another tab, the wheel only pauses.
 - Choosing a tile pauses, ends the preview and leaves the bird nothing to act out. Undo and Redo keep their steps.
 - The pointer or the keys light one tile, whichever was used last. The keys' tile stays lit as the days pass. After a click, the arrows go on from today's tile, and Enter does nothing unless a tile is lit.
 - A swipe chooses nothing. Nor does a press that begins or ends off the ring, or the second half of a double click, even one that closed a dialog or a toast.

@@ -176,6 +176,7 @@ fn go_on_to(edit tree: Oak, date: Date, shown: Date, is_helped: Bool) {
     identical(tree, old tree)
   }
 
+  if date == shown or calendar.year_of_next(date.day, tree.day, tree.year) != date.year { return }
   pass_days_until(edit tree, date.day, is_helped)
 }
 

@@ -24,6 +24,11 @@ fn tile_at(event: PointerEvent) -> dial.Tile? {
   tile_in(Point(event.x / event.width, event.y / event.height))
 }
 
+fn date_for(tile: dial.Tile, today: Day, year: Int) -> Date {
+  day = dial.day_for(tile, today)
+  Date { year: year_of_next(day, today, year), day }
+}
+
 pub view YearWheel(day: Day, year: Int) {
   // Lighting a tile changes nothing in the oak. Only a click or Enter can.
   claim never uses world.tend except [click, enter]
@@ -37,21 +42,17 @@ pub view YearWheel(day: Day, year: Int) {
   // The mouse's spot on the screen, while it's over the wheel.
   var mouse: Point? = none
 
-  // A finger's light has gone out by the time of its click, so this keeps the tile.
-  var pressed: dial.Tile? = none
+  // The date that was named as the press came to its tile, since the day may turn before the click.
+  var pressed: Date? = none
 
   // Unlike Tab, a click that brings the focus leaves no tile lit for Enter to choose.
   var was_clicked = false
 
   live tile = @lit else tile_of(day)
-  live goal = dial.day_for(@tile, day)
-  live destination = "{date_of(@goal)}, year {year_of_next(@goal, day, year)}"
-  live words = if @goal == day { "Pause here: {@destination}" } else { "Go to {@destination}" }
-
-  fn date_for(tile: dial.Tile) -> Date {
-    next = dial.day_for(tile, day)
-    Date { year: year_of_next(next, day, year), day: next }
-  }
+  live goal = date_for(@tile, day, year)
+  live destination = "{date_of(@goal.day)}, year {@goal.year}"
+  live is_today = @tile == tile_of(day)
+  live words = if @is_today { "Pause here: {@destination}" } else { "Go to {@destination}" }
 
   fn light(tile: dial.Tile) {
     @keyed = tile
@@ -85,18 +86,24 @@ pub view YearWheel(day: Day, year: Int) {
   fn press(event: PointerEvent) {
     if event.touch { point(event) }
     @pointed = if tile_at(event) is none { none } else { @lit }
-    @pressed = @pointed
+    @pressed = @pointed.map(tile => date_for(tile, day, year))
+  }
+
+  // A press may slide to another tile, or off the ring.
+  fn release(event: PointerEvent) {
+    named = @pressed else return
+    if tile_at(event) is none or @lit != tile_of(named.day) { press(event) }
   }
 
   // The second half of a double click could slip back by a tile, and so go on by a year.
   fn click(event: PointerEvent) {
     chosen = @pressed.take() else return
     if event.click_count > 1 or hand.wait_out_double_click.running { return }
-    world.stop_at(date_for(chosen))
+    world.stop_at(chosen)
   }
 
   fn enter() {
-    if @lit is not none { world.stop_at(date_for(@tile)) }
+    if @lit is not none { world.stop_at(@goal) }
   }
 
   <div class="wheel">
@@ -110,7 +117,7 @@ pub view YearWheel(day: Day, year: Int) {
       aria-valuemin="0"
       aria-valuemax={tile_count - 1}
       aria-valuenow={@tile}
-      aria-valuetext={if @goal == day { @words } else { @destination }}
+      aria-valuetext={if @is_today { @words } else { @destination }}
       tabindex="0"
       on.pointerenter={
         if event.touch { return }
@@ -124,7 +131,7 @@ pub view YearWheel(day: Day, year: Int) {
         if not event.touch { @mouse = none }
       }
       on.pointerdown={press(event)}
-      on.pointerup={if @pressed is not none { press(event) }}
+      on.pointerup={release(event)}
       on.mousedown={
         @was_clicked = true
         @keyed = none
