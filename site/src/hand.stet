@@ -28,6 +28,8 @@ data Stroke {
   pointer: Int,
   trunk_place: Point?,
   at: Point,
+
+  // A finger's way so far, and whether that has gone beyond `scroll_slack`.
   held_back: List<Point> = [],
   has_slid: Bool = false,
   has_begun: Bool = false,
@@ -117,9 +119,14 @@ pub fn pointer_move(event: PointerEvent) {
   @aim = cell_under(point)
   @is_keyed = false
   if not event.touch { @mouse = viewport.spot_of(event) }
+  if @stroke is some(stroke) and stroke.pointer == event.id {
+    if stroke.has_begun { extend_stroke(point) } else { hold_back(event) }
+  }
+}
+
+fn hold_back(event: PointerEvent) {
   last = copy @stroke else return
-  if last.pointer != event.id { return }
-  if last.has_begun { return extend_stroke(point) }
+  point = point_in_scene(event)
   pixels = point.distance_to(last.at) * event.width / stage.width * viewport.frame.scale
   is_far = pixels > scroll_slack
 
