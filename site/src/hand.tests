@@ -134,7 +134,7 @@ test "a double click that closes a dialog doesn't drill, though a later click th
 
   // At this size, each of those buttons lies over a cell.
   tab = open_with(oak_on(100, []))
-  tab.resize(1800, 1400)
+  tab.resize(2000, 1600)
   tab.click(dialog)
   tab.double_click(css(button))
   expect holes_made(tab) == 0

@@ -25,7 +25,13 @@ pub view HelpDialog(on.close) {
     </p>
     <p>
       "Click or tap a tile of the year wheel to go on to its date and pause there. The star is "
-      "15 November. Time never goes back, so a date that has passed is next year's."
+      "15 November. Time never goes back, so a date that has passed is next year's. Today's own "
+      "tile only pauses."
+    </p>
+    <p>
+      "With a finger, tap the trunk or begin a stroke sideways. Scrolling, stopping a scroll and "
+      "pinching use no tool. While you're zoomed in, a drag only moves the view, and a tap uses the "
+      "tool. With a mouse, a click is for the tile that's ringed or lit."
     </p>
     <h3>"Sketching in chalk"</h3>
     <p>
