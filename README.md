@@ -7,16 +7,17 @@ It's a page of HTML and SVG, written in Stet. Stet's pages are experimental, and
     stet run --watch    # serves it at http://127.0.0.1:8080, and needs Node 22.15 or later
     stet prove
     stet test           # some of the tests need Chromium
+    stet test --scripts # also glides and zooms the built page there, and needs Python 3.10 or later
 
 ## Using it
 
 You arrive in mid-October, at an owl that's half filled.
 
-- **Drill.** Choose a width, and click or drag on the trunk. With a finger, tap or begin a stroke sideways, since a swipe up or down scrolls.
+- **Drill.** Choose a width, and click or drag on the trunk. With a finger, tap or begin a stroke sideways, since a swipe up or down scrolls. While you're pinched in, only a tap drills, and a drag moves the view.
 - **Sketch.** Turn on "Chalk first" to draw in marks that can be rubbed out and undone. "See it ripe" and the forecast show how they'd turn out, and "Drill the sketch" makes them holes.
 - **Press in acorns.** Fresh ones only fit the widest holes. The bird presses in any others that the picture needs. If there are too few wide holes for that, or a hole was drilled late, it uses acorns that have been drying in the basket. Turn off "The bird presses too" to time them all yourself. It stays off, for every oak and tab, until you turn it on.
 - **Watch.** The picture is right from 15 to 19 November, thins through the winter, and leaves sprouts on 21 March. You can pause, hurry or skip ahead.
-- **Go to a date.** Click or tap a tile of the year wheel, or Tab to the wheel and use the left and right arrows and Enter. The oak goes on to that date, and pauses there.
+- **Go to a date.** Click or tap a tile of the year wheel, or Tab to the wheel and use the left and right arrows and Enter. The oak goes on to that date, and pauses there. Today's own tile only pauses.
 - **Another oak** leads to a sunflower, or to bare bark for a picture of your own. Your oaks are kept in the browser, and the link button copies a picture for a friend.
 
 The ⓘ button lists the keys.
@@ -34,7 +35,7 @@ And this is how it behaves, with every tool on the trunk:
 
 - A touch uses no tool, however it goes on, if it lands while the page is moving or within a fifth of a second after.
 - A pinch uses no tool, wherever its fingers are. So a finger's stroke is held back until it lifts, or until a quarter of a second after it has slid 16 px. A second finger that lands by then cancels the whole stroke. One that lands later stops it, and what it has already made stays.
-- While the page is pinched in by any amount, a finger's drag only moves the view, and a tap uses the tool. A finger that slides less than about 16 px has tapped.
+- While the page is pinched in by any amount, a finger's drag only moves the view, and a tap uses the tool. A touch is still a tap if it slides too little for the browser to move the view, and no more than 16 px.
 - A pen follows a finger's rules, but where it doesn't scroll the page, its stroke can begin in any direction.
 - A stroke ends if the page moves under it, as it does if you scroll with the button held.
 - When the page moves under a resting mouse, the trunk's ring and the wheel's light stay with the mouse, unless the arrows have moved them since. Either way, a click on any tile acts on the one that's ringed or lit.
@@ -99,6 +100,8 @@ These hold for every picture and every day. The rules for a passing day are in d
 | The forecast gives exactly the moves, drops and dry acorns of a harvest, from 1 September through 15 November. That's if every hole is there by 31 August, and the bird does all the pressing. | `real_harvest` |
 | The extra holes that the forecast suggests are the fewest that give every width as many as the next tighter one. | `extra_holes` |
 | Going on to a date gives the very oak that passing each day in turn gives, with or without the bird's pressing. It ends on that date, less than a year on. | `world.pass_days_until` |
+| Given a date, a year and the page's today, the wheel's oak goes to just that date if it's in the coming year and isn't today. Otherwise it stays as it is. | `world.go_on_to` |
+| Today's own tile stands for today, on each of its five days, and any other for its first day. | `dial.day_for` |
 | Putting a day's moves in order for the bird leaves none out, and adds none. | `in_chains` |
 
 ### Proved of the page
@@ -115,7 +118,7 @@ These hold for every control and timer on the page, including any that's added l
 
 ### Where the proofs stop
 
-- They don't say what a given click, touch or key does, or which tile or date it picks. So it's only tested that a stroke doesn't drill while "Chalk first" is on, that pointing, Tab and the arrows don't choose a date, and that the wheel goes to the date that it names. REVIEWS.md has a case where it doesn't.
+- They don't say what a given click, touch or key does, or which tile or date it picks. So it's only tested that a stroke doesn't drill while "Chalk first" is on, that pointing, Tab and the arrows don't choose a date, that scrolling and zooming use no tool, that a click is for the tile that's ringed or lit, and that the date which the wheel passes on is the one that it names.
 - They don't say that the code always finishes, or that it never stops with an error. Indexes and sums that the compiler can't prove safe are checked as it runs.
 - The page's claims rest on Stet's experimental model of a page. They say what the page may do, and not what it must, so a page that saved nothing would keep them too.
 - They're about the oaks that the page hands over to be saved, and not the text that's stored or how it's read back. They wouldn't notice an extra write inside one of those eight functions, or a walk that took two identical oaks from the grove.
@@ -138,7 +141,8 @@ These hold for every control and timer on the page, including any that's added l
 - Undo and Redo, the preview, the calendar's waiting, and that a sketch comes back from a reload or a walk and shows in every tab.
 - That the page gives the forecast its holes and marks together, and shows what it says.
 - That two oaks get different ids, and that a drilled sketch has its spare copy.
-- That nothing is drilled by a pinch, by the second half of a double click that closed a dialog or a toast, or by a pointer that a context menu has taken.
+- The rules for fingers and the mouse. A page test can't glide or stay zoomed, so the scripts in test/ do that to the built page. Their fingers and pen are Chromium's emulated ones, and no real phone or tablet has been tried.
+- That nothing is drilled by the second half of a double click that closed a dialog or a toast, or by a pointer that a context menu has taken.
 - That the page asks for a rattle on each day that an acorn loosens, and for its other sounds.
 - The pointer, touch, keys, switches, links and layout.
 
@@ -152,8 +156,8 @@ It's all in site/src, with each file's tests and styles beside it.
 |-|-|
 | The rules | oak, day_rules, forecast, harvest_rules, acorn, ground, calendar, grid |
 | Other plain functions | woodpecker, chains, news, pattern, salvage, starters, stage, dial, tiles, limbs |
-| State | world, hand, sketching, consent, dialogs, keys, grove, backup, sharing, sound, speaker |
+| State | world, hand, viewport, sketching, consent, dialogs, keys, grove, backup, sharing, sound, speaker |
 | The scene | scenery, mosaic, preview, undergrowth, bustle, trunk, acorn_art, chalk_art, bird_art |
 | The page and its controls | app, toolbox, sketchpad, almanac, year_wheel, menu, grove_dialog, help_dialog |
 
-It uses Stet's look, icons, dialog, toasts, tooltips, shortcuts, list_keys and extra/undo. It leaves out extra/zoomable, which pans on a drag where this page has to drill. The wheel's words aren't a tooltip, since a key hides one, and they have to follow the arrows.
+It uses Stet's look, icons, dialog, toasts, tooltips, shortcuts, list_keys and extra/undo. It leaves out extra/zoomable, which pans on a drag where this page has to drill, and extra/gestures, which needs the browser's own scrolling and zooming turned off. The wheel's words aren't a tooltip, since a key hides one, and they have to follow the arrows.
