@@ -55,8 +55,8 @@ class Phone:
             assert time.time() < deadline, f"never true: {script}"
             time.sleep(0.02)
 
-    def open(self, width, height, is_mobile=True):
-        """A newcomer's visit. Asking for less motion makes the owl start paused."""
+    def open(self, width, height, is_mobile=True, oak=None):
+        """A newcomer's visit, unless it's given a saved oak. Asking for less motion makes it start paused."""
         if self.context:
             self.call("Target.disposeBrowserContext", browserContextId=self.context)
         self.context = self.call("Target.createBrowserContext")["browserContextId"]
@@ -65,6 +65,9 @@ class Phone:
         self.call("Emulation.setDeviceMetricsOverride", width=width, height=height, deviceScaleFactor=1, mobile=is_mobile)
         self.call("Emulation.setTouchEmulationEnabled", enabled=is_mobile, maxTouchPoints=5)
         self.call("Emulation.setEmulatedMedia", features=[{"name": "prefers-reduced-motion", "value": "reduce"}])
+        if oak:
+            self.call("Page.enable")
+            self.call("Page.addScriptToEvaluateOnNewDocument", source=f"localStorage.oak = {json.dumps(json.dumps(oak))}")
         self.call("Page.navigate", url=self.address)
         self.wait_until("!!document.querySelector('.trunk')")
         self.rest()
@@ -75,12 +78,6 @@ class Phone:
             self.choose(name)
         self.ask("scrollTo(0, 0)")
         self.rest()
-
-    def open_with(self, width, height, oak):
-        self.open(width, height)
-        self.ask(f"localStorage.oak = {json.dumps(json.dumps(oak))}; window.is_old = true")
-        self.call("Page.reload")
-        self.wait_until("!window.is_old && !!document.querySelector('.trunk')")
 
     def saved_oak(self):
         return json.loads(self.ask("localStorage.oak"))

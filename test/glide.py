@@ -4,41 +4,43 @@ import time
 
 from chromium import phone
 
-with phone() as owl:
-    owl.open(390, 844)
 
-    # On a busy machine, the glide may be over before the touch lands.
+def stop_a_glide(tab, prepare, flick, delay, touch):
+    """On a busy machine the glide may be over before the touch lands, and then this begins again."""
     for _ in range(10):
-        owl.ask("scrollTo(0, 600)")
-        owl.rest()
-        owl.swipe((200, 300), (200, 476), seconds=0.13)
-        time.sleep(0.25)
-        owl.tap((195, 50))
-        owl.rest()
-        assert owl.holes() == 291, f"stopping the glide left {owl.holes()} holes"
-        if 100 < owl.view()["top"] < 400:
-            break
-    else:
-        assert False, "the touch never stopped the page on its way"
+        prepare()
+        tab.ask("onscroll = visualViewport.onscroll = () => window.moved_at = performance.now()")
+        tab.ask("onpointerdown = () => window.stillness = performance.now() - window.moved_at")
+        tab.swipe(*flick, seconds=0.13)
+        time.sleep(delay)
+        tab.tap(touch)
+        tab.rest()
+        if tab.ask("stillness < 100") and tab.view()["top"] > 100:
+            return
+    assert False, "the touch never stopped the page on its way"
 
-    owl.ask("scrollTo(0, 0)")
-    owl.rest()
-    owl.tap(owl.on_trunk(360, 190))
-    owl.rest()
-    assert owl.holes() == 292, f"a tap at rest left {owl.holes()} holes"
+
+def scroll_the_owl_down():
+    oak.open(390, 844)
+    oak.ask("scrollTo(0, 600)")
+    oak.rest()
+
+
+def zoom_in_on_bare_bark():
+    oak.open_bare(390, 844)
+    oak.zoom(4)
+
+
+with phone() as oak:
+    stop_a_glide(oak, scroll_the_owl_down, ((200, 300), (200, 476)), 0.25, (195, 50))
+    assert oak.holes() == 291, f"stopping the glide left {oak.holes()} holes"
+
+    oak.ask("scrollTo(0, 0)")
+    oak.rest()
+    oak.tap(oak.on_trunk(360, 190))
+    oak.rest()
+    assert oak.holes() == 292, f"a tap at rest left {oak.holes()} holes"
 
     # A glide within a zoomed view doesn't scroll the page itself.
-    for _ in range(10):
-        owl.open_bare(390, 844)
-        owl.zoom(4)
-        owl.ask("visualViewport.onscroll = event => window.moved_at = event.timeStamp")
-        owl.ask("onpointerdown = event => window.stillness = event.timeStamp - window.moved_at")
-        owl.swipe((195, 450), (195, 350), seconds=0.13)
-        time.sleep(0.1)
-        owl.tap((195, 400))
-        owl.rest()
-        if owl.ask("stillness < 100"):
-            assert owl.holes() == 0, f"looking around left {owl.holes()} holes"
-            break
-    else:
-        assert False, "the touch never met a gliding view"
+    stop_a_glide(oak, zoom_in_on_bare_bark, ((195, 450), (195, 350)), 0.1, (195, 400))
+    assert oak.holes() == 0, f"looking around left {oak.holes()} holes"

@@ -27,7 +27,7 @@ with phone() as tab:
     for (tool, holes, marks), zoom in zip(tools, [1.1, 1.4, 2, 4]):
         ground, sketch = {"fallen": [], "saplings": []}, {"id": "id", "marks": marks}
         oak = {"year": 1, "day": 0, "holes": holes, "acorns": [], "ground": ground, "sketch": sketch}
-        tab.open_with(390, 844, oak)
+        tab.open(390, 844, oak=oak)
         tab.choose(tool)
         tab.zoom(zoom)
         assert tab.view()["scale"] > 1, tab.view()
