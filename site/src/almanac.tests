@@ -1,6 +1,7 @@
-import test_tabs { becomes_true, css, open_tab, wait }
+import test_tabs { becomes_true, css, open_blank_tab, open_tab, wait }
 import ./calendar
 import ./helpers { by_color, date, oak_on, open_with }
+import ./starters
 
 with test_tabs
 
@@ -47,6 +48,25 @@ test "a pause stops the calendar, and a faster pace hurries it" {
   expect not becomes_true(5s, () => date(tab) == "11 September, Year 1")
   tab.click("8×")
   expect becomes_true(3s, () => date(tab) == "1 October, Year 1")
+}
+
+test "skipping ahead leaves a paused owl paused, and a playing one playing" {
+  set_time_limit(120s)
+  (is_paused, button, later) = each((true, "Play", "15 November"), (false, "Pause", "16 November"))
+  tab = open_with(starters.first_oak())
+  if is_paused { tab.click("Pause") }
+  tab.click("Skip to the ripe days")
+  expect date(tab) == "15 November, Year 1" and tab.is_visible(button)
+  wait(4s)
+  expect date(tab) == "{later}, Year 1" and tab.is_visible(button)
+}
+
+test "the owl waits for a newcomer who has asked for reduced motion" {
+  tab = open_blank_tab()
+  tab.set_reduced_motion(true)
+  tab.visit("/")
+  wait(2s)
+  expect date(tab) == "15 October, Year 1" and tab.is_visible("Play")
 }
 
 test "skipping ahead in the middle of a move leaves no acorn in the air" {

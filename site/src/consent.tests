@@ -1,10 +1,31 @@
 import json
 import test_tabs { BrowserTab, becomes_true, css, open_tab, wait }
-import ./helpers { by_color, drag, marks, oak_on, open_chalking, open_with, saved_oak, sketched }
-import ./helpers { trunk, work_leftward }
+import ./helpers {
+  by_color, click_at, date, drag, marks, oak_on, open_chalking, open_with, saved_oak, sketched,
+  trunk, work_leftward,
+}
 import ./starters
 
 with test_tabs
+
+test "README.md's first picture goes from a bare oak to the ripe days" {
+  set_time_limit(120s)
+  tab = open_with(starters.first_oak())
+  for control in ["Another oak", "A bare oak", "Chalk first"] { tab.click(control) }
+
+  wait(1s)
+  for i, width in ["Widest", "Wide", "Narrow", "Narrowest"] {
+    tab.click(css(".tool b", text: width))
+    click_at(tab, 60.0 + F64(i) * 30.0, 190)
+  }
+
+  expect tab.texts(css(".forecast li")) == ["6 moves", "0 drops", "0 dry"]
+  for button in ["Drill the sketch", "Yes, drill", "Skip to the ripe days"] { tab.click(button) }
+
+  expect date(tab) == "15 November, Year 1"
+  expect tab.texts(css(".tally")) == List.filled(4, "1 of 1 full")
+  expect tab.has_text(css(".news"), "The picture has come right.")
+}
 
 test "the sketch is drilled on a yes, all at once, and not on a no" {
   set_time_limit(120s)

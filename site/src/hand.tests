@@ -1,6 +1,6 @@
 import random
 import test_tabs { BrowserTab, becomes_true, css, wait }
-import ./helpers { by_color, click_at, has_acorn, oak_on, open_with, saved_oak, trunk }
+import ./helpers { by_color, click_at, drag, has_acorn, oak_on, open_with, saved_oak, trunk }
 
 with test_tabs
 
@@ -16,6 +16,16 @@ test "a click leaves a chalk mark, where the bird then drills a hole of the chos
   wait(2s)
   expect tab.count(css(".chalk")) == 0 and has_hole(tab, "russet", 120, 242)
   expect tab.texts(css(".tally")) == ["0 of 0 full", "0 of 0 full", "0 of 1 full", "0 of 0 full"]
+}
+
+test "the white cross is no chalk mark, and can't be rubbed out" {
+  tab = open_with(oak_on(0, []))
+  click_at(tab, 660, 762)
+  expect tab.count(css(".chalk")) == 1 and tab.is_visible("0 chalk marks")
+  tab.click("Rub out")
+  click_at(tab, 660, 762)
+  wait(3s)
+  expect tab.count(css(".holes .hole")) == 1 and has_hole(tab, "green", 660, 762)
 }
 
 test "a hole outlasts a second drilling, and a reload before the bird gets there" {
@@ -90,6 +100,21 @@ test "a fresh acorn goes into a wide hole, and the page says why another won't" 
 
   wait(5s)
   expect tab.has_text(css(".advice"), "Click or sweep") and tab.count(css(".set .acorn")) == 1
+}
+
+test "a sweep presses an acorn wherever one fits, and only explains its first tile" {
+  set_time_limit(120s)
+  tab = open_with(oak_on(0, []))
+  for i, key in ["2", "1", "1", "2", "1"] {
+    tab.press(key)
+    click_at(tab, 60.0 + F64(i) * 30.0, 190)
+  }
+
+  tab.click("Press in acorns")
+  drag(tab, 120, 180)
+  expect saved_oak(tab).acorns.keys() == [2, 4] and tab.has_text(css(".advice"), "Click or sweep")
+  drag(tab, 60, 90)
+  expect saved_oak(tab).acorns.keys() == [2, 4, 1] and tab.has_text(css(".advice"), "too fat")
 }
 
 test "nothing can be pressed in after the harvest" {
@@ -225,6 +250,34 @@ fn ringed(tab: BrowserTab) -> Cell? {
   x = try tab.attribute(css(".aim"), "cx")?.to_float()
   y = try tab.attribute(css(".aim"), "cy")?.to_float()
   stage.cell_under(Point(x, y))
+}
+
+test "the mirror adds a ring and a hole, except in the middle, and the rings leave with the mouse" {
+  tab = open_with(oak_on(0, []))
+  tab.click("Mirror left and right")
+  for (x, rings, holes) in [(360.0, 1, 1), (60.0, 2, 3)] {
+    tab.point_at(trunk, x, 190)
+    expect tab.count(css(".aim")) == rings
+    click_at(tab, x, 190)
+    expect holes_made(tab) == holes
+  }
+
+  tab.hover(css(".news"))
+  expect tab.count(css(".aim")) == 0
+}
+
+test "the arrows keep the ring until the mouse moves or the trunk loses the focus" {
+  tab = open_with(oak_on(0, []))
+  tab.point_at(trunk, 120, 190)
+  tab.press_in(trunk, "right")
+  expect ringed(tab) == 3
+  tab.focus("Help")
+  expect ringed(tab) == 2
+  tab.press_in(trunk, "right")
+
+  // Unlike the wheel's light, the ring doesn't go back to the keys' tile.
+  tab.point_at(trunk, 360, 100)
+  expect ringed(tab) is none
 }
 
 test "once the page has scrolled under the mouse, a click drills the tile that's ringed" {

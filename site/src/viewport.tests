@@ -84,6 +84,20 @@ test "a second finger that comes late stops a stroke, which keeps what it has ma
   expect contents(tab) == 3
 }
 
+test "a finger that has set off sideways may turn downward, and its marks are one step for Undo" {
+  set_time_limit(120s)
+  tab = open_ready_for(:chalking)
+  box = tab.bounding_box(trunk)
+  tab.finger_down(trunk, 60, 190)
+  tab.finger_move(trunk, 180, 190)
+  tab.finger_move(trunk, 210, 242)
+  tab.finger_up()
+  expect tab.bounding_box(trunk) == box and tab.count(css(".aim")) == 0
+  expect saved_oak(tab).sketch.marks.keys() == [0, 1, 2, 3, 4, 21 + 4, 41 + 5]
+  tab.click("Undo")
+  expect contents(tab) == 0
+}
+
 test "a swipe that wavers sideways before it scrolls uses no tool" {
   set_time_limit(120s)
   tab = open_ready_for(:drilling)
