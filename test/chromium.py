@@ -93,7 +93,7 @@ class Phone:
 
     def holes(self):
         """Those that the bird has yet to reach count too."""
-        return self.ask("document.querySelectorAll('.holes .hole, .chalk').length")
+        return self.ask("document.querySelectorAll('.holes .hole, .cross').length")
 
     def marks(self):
         return self.ask("document.querySelectorAll('.scene .mark').length")

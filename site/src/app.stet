@@ -59,7 +59,7 @@ claim never uses Storage.set except [
   grove.keep,
   grove.forget,
   backup.record,
-  world.toggle_help,
+  world.toggle_bird_presses,
   sketching.toggle_chalk,
   sound.toggle,
 ]

@@ -8,20 +8,20 @@ fn has_hole(tab: BrowserTab, color: Str, x: Int, y: Int) -> Bool {
   tab.count(css(".holes .hole.{color}[cx='{x}'][cy='{y}']")) == 1
 }
 
-test "a click leaves a chalk mark, where the bird then drills a hole of the chosen width" {
+test "a click leaves a white cross, where the bird then drills a hole of the chosen width" {
   tab = open_with(oak_on(100, []))
   tab.click("Narrow, for russet")
   click_at(tab, 124, 246)
-  expect tab.count(css(".chalk")) == 1 and tab.count(css(".holes .hole")) == 0
+  expect tab.count(css(".cross")) == 1 and tab.count(css(".holes .hole")) == 0
   wait(2s)
-  expect tab.count(css(".chalk")) == 0 and has_hole(tab, "russet", 120, 242)
+  expect tab.count(css(".cross")) == 0 and has_hole(tab, "russet", 120, 242)
   expect tab.texts(css(".tally")) == ["0 of 0 full", "0 of 0 full", "0 of 1 full", "0 of 0 full"]
 }
 
 test "the white cross is no chalk mark, and can't be rubbed out" {
   tab = open_with(oak_on(0, []))
   click_at(tab, 660, 762)
-  expect tab.count(css(".chalk")) == 1 and tab.is_visible("0 chalk marks")
+  expect tab.count(css(".cross")) == 1 and tab.is_visible("0 chalk marks")
   tab.click("Rub out")
   click_at(tab, 660, 762)
   wait(3s)
@@ -146,7 +146,7 @@ test "an acorn that's pressed into a rattling hole waits until the bird has empt
 }
 
 // The holes that the bird has yet to reach count too.
-fn holes_made(tab: BrowserTab) -> Int { tab.count(css(".holes .hole, .chalk")) }
+fn holes_made(tab: BrowserTab) -> Int { tab.count(css(".holes .hole, .cross")) }
 
 test "a double click that closes a dialog doesn't drill, though a later click there does" {
   set_time_limit(120s)

@@ -1,4 +1,4 @@
-.chalk { stroke: #fffdf5; stroke-width: 3; stroke-linecap: round }
+.cross { stroke: #fffdf5; stroke-width: 3; stroke-linecap: round }
 
 .whole { --stain: 0.95 }
 .glint { fill: #fffdf0; scale: 0 }

@@ -18,13 +18,14 @@ view RealOak() {
   if world.looks_whole { <Layer><Glints/></Layer> }
 }
 
+// A hole that the bird has yet to reach shows as a white cross.
 view Holes() {
   live undrilled = Set.of(world.bird.undrilled())
 
   <g class="holes">
     for cell, width in world.tree.holes {
       if @undrilled.has(cell) {
-        <path class="chalk" d="M{center_of(cell).svg()}m-6-6l12 12m0-12l-12 12"/>
+        <path class="cross" d="M{center_of(cell).svg()}m-6-6l12 12m0-12l-12 12"/>
       } else {
         <Hole at={center_of(cell)} width={width}/>
       }

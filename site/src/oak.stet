@@ -66,12 +66,6 @@ pub fn Oak.is_whole(self) -> Bool {
   @holes.all((cell, width) => @acorns.get(cell) is some(acorn) and acorn.color(@day) == width)
 }
 
-pub fn Oak.holes_of(self, width: Width) -> Size { @holes.count((_, other) => other == width) }
-
-pub fn Oak.acorns_of(self, color: Width) -> Size {
-  @acorns.count((_, acorn) => acorn.color(@day) == color)
-}
-
 // Whether this has the very holes, acorns, ground and date of `other`.
 pub spec fn Oak.differs_only_in_chalk(self, other: Oak) -> Bool {
   (@year, @day) == (other.year, other.day)

@@ -18,7 +18,7 @@ test "a fresh acorn only goes into an empty hole of the widest kind" {
   expect oak.refusal_to_press(0) == :taken
   expect oak.refusal_to_press(1) == :too_tight
   expect oak.refusal_to_press(2) == :no_hole
-  expect oak.acorns_of(:green) == 1 and not oak.is_whole()
+  expect oak.acorns.values().map(acorn => acorn.color(oak.day)) == [:green] and not oak.is_whole()
 }
 
 test "a saved oak is refused if an acorn doesn't fit its hole" {

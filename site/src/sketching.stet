@@ -38,7 +38,7 @@ pub fn end_preview() { @is_previewing = false }
 pub fn draw(cells: [Cell], mark: Width?) {
   claim never uses world.tend except [world.redraw]
 
-  tree = newest_oak()
+  tree = reread_and_forget_stale_steps()
   marks = tree.marks_with(cells, mark)
   if marks == tree.sketch.marks { return }
   if @step_began_with is none { @step_began_with = tree.sketch.marks }
@@ -54,7 +54,7 @@ pub fn wipe() {
   claim never uses world.tend except [world.redraw]
 
   hand.end_stroke()
-  draw(newest_oak().sketch.marks.keys(), none)
+  draw(reread_and_forget_stale_steps().sketch.marks.keys(), none)
   end_step()
 }
 
@@ -62,7 +62,7 @@ pub fn step_back() {
   claim never uses world.tend except [world.redraw]
 
   hand.end_stroke()
-  var marks = newest_oak().sketch.marks
+  var marks = reread_and_forget_stale_steps().sketch.marks
   if @history.undo(edit marks) { save(marks) }
 }
 
@@ -70,7 +70,7 @@ pub fn step_forward() {
   claim never uses world.tend except [world.redraw]
 
   hand.end_stroke()
-  var marks = newest_oak().sketch.marks
+  var marks = reread_and_forget_stale_steps().sketch.marks
   if @history.redo(edit marks) { save(marks) }
 }
 
@@ -80,7 +80,7 @@ fn save(marks: Picture) {
 }
 
 // A tab that was frozen has missed what the others saved, and mustn't undo it.
-fn newest_oak() -> Oak {
+fn reread_and_forget_stale_steps() -> Oak {
   tree = world.newest_oak()
   forget_stale_steps()
   tree

@@ -1,6 +1,6 @@
 // The panel of tools, which also counts how much of the picture is filled.
 import icons { Icon }
-import ./acorn { Width }
+import ./acorn { Tally, Width }
 import ./acorn_art { Nut }
 import ./hand { Tool }
 import ./oak { Refusal }
@@ -30,6 +30,8 @@ table advice(tool: Tool, chalks_first: Bool) -> Str {
 }
 
 pub view Toolbox() {
+  live holes = Tally(world.tree.holes.values())
+
   <section class="panel toolbox" aria-label="Tools">
     <header>
       <h2>
@@ -46,7 +48,7 @@ pub view Toolbox() {
       </label>
     </header>
     <div class="bits">
-      for width in Width.all { <Bit width={width}/> }
+      for width in Width.all { <Bit width={width} holes={@holes.of(width)}/> }
     </div>
     <div class="others">
       <button class="plain tool" aria-pressed={hand.tool == :press} on.click={hand.choose(:press)}>
@@ -82,15 +84,15 @@ pub view Toolbox() {
       <input
         type="checkbox"
         role="switch"
-        checked={world.is_helped}
-        on.change={world.toggle_help()}
+        checked={world.bird_presses}
+        on.change={world.toggle_bird_presses()}
       />
       "The bird presses too"
     </label>
   </section>
 }
 
-view Bit(width: Width) {
+view Bit(width: Width, holes: Size) {
   live filled = world.settled.count((_, acorn) => acorn.color(world.day) == width)
 
   <button
@@ -105,7 +107,7 @@ view Bit(width: Width) {
     </svg>
     <span><b>{width_title(width)}</b><small>"for {width.name}"</small></span>
     <small class="tally" id="tally-{width.name}">
-      "{@filled} of {world.tree.holes_of(width)} full"
+      "{@filled} of {holes} full"
     </small>
   </button>
 }

@@ -56,8 +56,8 @@ pub var pace = Pace.gentle
 pub var bird = Woodpecker()
 
 // This is saved, since the bird would soon spoil a picture that's being timed by hand.
-live saved_help = storage.slot("help", true)
-pub live is_helped = @saved_help.value
+live saved_bird_presses = storage.slot("help", true)
+pub live bird_presses = @saved_bird_presses.value
 
 // A day's moves are all made at dawn, so the oak is ahead of what the bird has shown. These are the
 // acorns that can be seen to have arrived, in the trunk and on the ground.
@@ -116,7 +116,7 @@ fn least_seconds_in_day(tree: Oak) -> F64 {
 
 fn begin_day() {
   @day_seconds = 0.0
-  helps = @is_helped
+  helps = @bird_presses
   moves = tend(it => pass_day(edit it, helps))
   for move in in_chains(moves) { @bird.add(chore_for(move)) }
   if not @bird.rattling().is_empty() { sound.rattle() }
@@ -148,7 +148,7 @@ fn pass_day(edit tree: Oak, is_helped: Bool) -> List<Move> {
 
 // Every day on the way still happens, unseen.
 pub fn skip_to(day: Day) {
-  helps = @is_helped
+  helps = @bird_presses
   tend(it => pass_days_until(edit it, day, helps))
   sketching.end_preview()
   catch_up()
@@ -156,7 +156,7 @@ pub fn skip_to(day: Day) {
 
 // Unlike a skip, this leaves the calendar paused.
 pub fn stop_at(date: Date) {
-  (shown, helps) = (Date { year: @tree.year, day: @day }, @is_helped)
+  (shown, helps) = (Date { year: @tree.year, day: @day }, @bird_presses)
   tend(it => go_on_to(edit it, date, shown, helps))
   sketching.end_preview()
   catch_up()
@@ -274,7 +274,7 @@ fn stand_by() {
 
 pub fn toggle_play() { @is_playing = not @is_playing }
 pub fn set_pace(pace: Pace) { @pace = pace }
-pub fn toggle_help() { @saved_help.set(not @is_helped) }
+pub fn toggle_bird_presses() { @saved_bird_presses.set(not @bird_presses) }
 
 // The marks are only for the sketch that's on the page, and not one that another tab has just
 // saved.
