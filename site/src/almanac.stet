@@ -8,7 +8,7 @@ pub view Almanac() {
   live milestone = next_milestone(world.day)
 
   <section class="panel almanac" aria-label="The year">
-    <YearWheel day={world.day} year={world.tree.year}/>
+    <YearWheel today={world.today}/>
     <p class="news">{news_of(world.tree, world.looks_whole)}</p>
     <div class="transport">
       <button class="primary" on.click={world.toggle_play()}>

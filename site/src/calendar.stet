@@ -36,9 +36,13 @@ pub fn date_of(day: Day) -> Text {
   "{day - month.first_day + 1} {month.title}"
 }
 
-// Time never goes back, so a day that has passed comes next in the following year.
-pub fn year_of_next(day: Day, today: Day, this_year: Int) -> Int {
-  if day < today { this_year + 1 } else { this_year }
+// When it's next that day, counting today. One that has passed comes in the following year.
+pub fn Date.next(self, day: Day) -> Date {
+  Date { year: if day < @day { @year + 1 } else { @year }, day }
+}
+
+pub spec fn days_between(from: Date, to: Date) -> Int {
+  (to.year - from.year) * 365 + to.day - from.day
 }
 
 pub fn is_ripe(day: Day) -> Bool { first_ripe_day <= day <= last_ripe_day }

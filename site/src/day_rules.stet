@@ -1,7 +1,7 @@
 // What one day may do to an oak. Each rule compares the oak before and after, and is claimed of
 // both ways to pass a day. None of this runs.
 import ./acorn { Acorn }
-import ./calendar { is_ripe, sprouting_day }
+import ./calendar { days_between, is_ripe, sprouting_day }
 import ./grid { Cell }
 import ./oak { Move, Oak }
 
@@ -20,7 +20,7 @@ pub spec fn all_hold(before: Oak, after: Oak, moves: [Move]) -> Bool {
 
 // This one holds over any number of days, or none.
 pub spec fn only_goes_forward(before: Oak, after: Oak) -> Bool {
-  days = (after.year - before.year) * 365 + after.day - before.day
+  days = days_between(before.date(), after.date())
   days >= 0
     and after.ground.saplings.size >= before.ground.saplings.size
     and (days > 0 or every cell, acorn in before.acorns { after.acorns.get(cell) == acorn })

@@ -1,7 +1,7 @@
 // The oak and its rules. Only this file can change one, so the claims here hold for the whole page.
 import json { Json }
 import ./acorn { Acorn, Tally, Width, freshest, last_to_ripen, missing_from }
-import ./calendar { Day, days_in_year, is_harvest, is_ripe }
+import ./calendar { Date, Day, days_in_year, is_harvest, is_ripe }
 import ./day_rules { count_from_basket, count_in, count_of, has_arrived }
 import ./grid { Cell }
 import ./ground { Ground, Spot }
@@ -40,6 +40,12 @@ pub type Oak {
 pub Oak is Json
 
 pub fn Oak.new(take holes: Picture = Map()) -> Oak { Oak { holes } }
+
+pub fn Oak.date(self) -> Date {
+  claim result.year == @year and result.day == @day
+
+  Date { year: @year, day: @day }
+}
 
 pub spec fn Oak.has_holes_of(self, other: Oak) -> Bool {
   every cell, width in other.holes { @holes.get(cell) == width }

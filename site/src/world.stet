@@ -5,7 +5,7 @@ import storage
 import widgets/toasts
 import ./acorn { Acorn, Width, freshest }
 import ./backup
-import ./calendar { Date, Day, is_harvest, is_ripe }
+import ./calendar { Date, Day, days_between, is_harvest, is_ripe }
 import ./chains { in_chains }
 import ./day_rules
 import ./dialogs
@@ -49,6 +49,7 @@ pub fn warn_of_damaged_chalk() {
 var last_saved_here: Oak? = none
 
 pub live tree = @saved.value
+pub live today = @tree.date()
 pub live day = @tree.day
 pub live marks = @tree.sketch.marks
 pub var is_playing = starts_by_itself(@tree)
@@ -156,7 +157,7 @@ pub fn skip_to(day: Day) {
 
 // Unlike a skip, this leaves the calendar paused.
 pub fn stop_at(date: Date) {
-  (shown, helps) = (Date { year: @tree.year, day: @day }, @bird_presses)
+  (shown, helps) = (@today, @bird_presses)
   tend(it => go_on_to(edit it, date, shown, helps))
   sketching.end_preview()
   catch_up()
@@ -165,18 +166,16 @@ pub fn stop_at(date: Date) {
 
 // The saved oak may be past the date that the page has shown, if another tab has played on.
 fn go_on_to(edit tree: Oak, date: Date, shown: Date, is_helped: Bool) {
-  spec days = (date.year - old tree.year) * 365 + date.day - old tree.day
+  spec days = days_between(old tree.date(), date)
 
   // It goes to just that date, if that's in the coming year and isn't the page's today.
   claim if date != shown and 0 <= days < 365 {
-    tree.year == date.year
-      and tree.day == date.day
-      and identical(tree, played_on(old tree, days, is_helped))
+    tree.date() == date and identical(tree, played_on(old tree, days, is_helped))
   } else {
     identical(tree, old tree)
   }
 
-  if date == shown or calendar.year_of_next(date.day, tree.day, tree.year) != date.year { return }
+  if date == shown or tree.date().next(date.day) != date { return }
   pass_days_until(edit tree, date.day, is_helped)
 }
 
@@ -184,23 +183,19 @@ fn pass_days_until(edit tree: Oak, day: Day, is_helped: Bool) {
   claim tree.day == day and identical(tree.holes, old tree.holes)
   claim identical(tree.sketch, old tree.sketch)
   claim day_rules.only_goes_forward(old tree, tree)
-  claim identical(tree, played_on(old tree, days_between(old tree, tree), is_helped))
+  claim identical(tree, played_on(old tree, days_between(old tree.date(), tree.date()), is_helped))
 
   // It never overshoots into a later year, and ends in the one that the wheel names.
-  claim days_between(old tree, tree) < 365
-  claim tree.year == calendar.year_of_next(day, old tree.day, old tree.year)
+  claim days_between(old tree.date(), tree.date()) < 365
+  claim tree.date() == (old tree.date()).next(day)
 
   while tree.day != day {
     invariant day_rules.only_goes_forward(old tree, tree)
-    invariant identical(tree, played_on(old tree, days_between(old tree, tree), is_helped))
-    invariant days_between(old tree, tree) <= (day - old tree.day).floor_mod(365)
+    invariant identical(tree, played_on(old tree, days_between(old tree.date(), tree.date()), is_helped))
+    invariant days_between(old tree.date(), tree.date()) <= (day - old tree.day).floor_mod(365)
 
     _ = pass_day(edit tree, is_helped)
   }
-}
-
-spec fn days_between(before: Oak, after: Oak) -> Int {
-  (after.year - before.year) * 365 + after.day - before.day
 }
 
 // The oak once `begin_day` has passed this many days, one at a time.

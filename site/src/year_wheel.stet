@@ -2,9 +2,7 @@
 import page
 import widgets/list_keys
 import ./acorn { Acorn }
-import ./calendar {
-  Date, Day, Month, date_of, days_in_year, is_harvest, is_ripe, month_of, year_of_next,
-}
+import ./calendar { Date, Day, Month, date_of, days_in_year, is_harvest, is_ripe, month_of }
 import ./dial { days_per_tile, first_day_of, tile_count, tile_of }
 import ./hand
 import ./stage { Point }
@@ -24,12 +22,9 @@ fn tile_at(event: PointerEvent) -> dial.Tile? {
   tile_in(Point(event.x / event.width, event.y / event.height))
 }
 
-fn date_for(tile: dial.Tile, today: Day, year: Int) -> Date {
-  day = dial.day_for(tile, today)
-  Date { year: year_of_next(day, today, year), day }
-}
+fn date_for(tile: dial.Tile, today: Date) -> Date { today.next(dial.day_for(tile, today.day)) }
 
-pub view YearWheel(day: Day, year: Int) {
+pub view YearWheel(today: Date) {
   // Lighting a tile changes nothing in the oak. Only a click or Enter can.
   claim never uses world.tend except [click, enter]
   claim never uses world.replace_oak
@@ -48,10 +43,10 @@ pub view YearWheel(day: Day, year: Int) {
   // Unlike Tab, a click that brings the focus leaves no tile lit for Enter to choose.
   var was_clicked = false
 
-  live tile = @lit else tile_of(day)
-  live goal = date_for(@tile, day, year)
+  live tile = @lit else tile_of(today.day)
+  live goal = date_for(@tile, today)
   live destination = "{date_of(@goal.day)}, year {@goal.year}"
-  live is_today = @tile == tile_of(day)
+  live is_today = @tile == tile_of(today.day)
   live words = if @is_today { "Pause here: {@destination}" } else { "Go to {@destination}" }
 
   fn light(tile: dial.Tile) {
@@ -86,7 +81,7 @@ pub view YearWheel(day: Day, year: Int) {
   fn press(event: PointerEvent) {
     if event.touch { point(event) }
     @pointed = if tile_at(event) is none { none } else { @lit }
-    @pressed = @pointed.map(tile => date_for(tile, day, year))
+    @pressed = @pointed.map(tile => date_for(tile, today))
   }
 
   // A press may slide to another tile, or off the ring.
@@ -137,7 +132,7 @@ pub view YearWheel(day: Day, year: Int) {
         @keyed = none
       }
       on.click={click(event)}
-      on.focus={if not @was_clicked { light(tile_of(day)) }}
+      on.focus={if not @was_clicked { light(tile_of(today.day)) }}
       on.blur={
         @was_clicked = false
         @keyed = none
@@ -151,10 +146,10 @@ pub view YearWheel(day: Day, year: Int) {
       <g aria-hidden="true">
         for month in Month.all { <Initial month={month}/> }
       </g>
-      <path class="hand" d="M0-66l6 10h-12z" transform="rotate({degrees_at(F64(day) + 0.5)})"/>
+      <path class="hand" d="M0-66l6 10h-12z" transform="rotate({degrees_at(F64(today.day) + 0.5)})"/>
       if @lit is not none { <Light first={first_day_of(@tile)}/> }
     </svg>
-    <p><b class="date">{date_of(day)}</b><small class="year">"Year {year}"</small></p>
+    <p><b class="date">{date_of(today.day)}</b><small class="year">"Year {today.year}"</small></p>
     <p class="destination" class.named={@lit is not none}>
       if @lit is none { "Pick a date on the wheel." } else { {@words} }
     </p>
