@@ -86,7 +86,7 @@ These hold for every picture and every day. The rules for a passing day are in d
 | Every acorn in the tree fits its hole, and has that hole's color. | `Oak`, `has_the_color_of_its_hole` |
 | A hole never closes, or changes its width. | `Oak`, for every public method |
 | A drill adds just its one hole, and a press just one green acorn. Neither dislodges an acorn. The one that's pressed is the youngest picked so far, which may be up to four days old. | `Oak.drill`, `Oak.press`, `freshest` |
-| If the bird presses too, every hole has an acorn of its color once a ripe day's moves are made. If it doesn't, a day adds no acorn. | `world.pass_day` |
+| If the bird presses too, every hole has an acorn of its color once a ripe day's moves are made. If it doesn't, a day adds no acorn. | `days.pass_day` |
 | The date moves on by one day. No acorn is left from the old year when the new one begins. | `day_rules.is_a_day_later` |
 | An acorn stays put exactly as long as it fits. Nothing loosens from one ripe day to the next. | `stays_while_it_fits`, `holds_while_ripe` |
 | No acorn is lost or swapped for one of another age, until it sprouts or rots. The only new ones come from the basket. | `keeps_every_acorn` |
@@ -99,8 +99,8 @@ These hold for every picture and every day. The rules for a passing day are in d
 | A day or a press leaves the sketch as it was, and a drill removes only the mark on its tile. | `all_hold`, `Oak.press`, `Oak.drill` |
 | The forecast gives exactly the moves, drops and dry acorns of a harvest, from 1 September through 15 November. That's if every hole is there by 31 August, and the bird does all the pressing. | `real_harvest` |
 | The extra holes that the forecast suggests are the fewest that give every width as many as the next tighter one. | `extra_holes` |
-| Going on to a date gives the very oak that passing each day in turn gives, with or without the bird's pressing. It ends on that date, less than a year on. | `world.pass_days_until` |
-| Given a date, a year and the page's today, the wheel's oak goes to just that date if it's in the coming year and isn't today. Otherwise it stays as it is. | `world.go_on_to` |
+| Going on to a date gives the very oak that passing each day in turn gives, with or without the bird's pressing. It ends on that date, less than a year on. | `days.pass_days_until` |
+| Given a date, a year and the page's today, the wheel's oak goes to just that date if it's in the coming year and isn't today. Otherwise it stays as it is. | `days.go_on_to` |
 | Today's own tile stands for today, on each of its five days, and any other for its first day. | `dial.day_for` |
 | Putting a day's moves in order for the bird leaves none out, and adds none. | `in_chains` |
 
@@ -154,7 +154,7 @@ It's all in site/src, with each file's tests and styles beside it.
 
 | Part | Files |
 |-|-|
-| The rules | oak, day_rules, forecast, harvest_rules, acorn, ground, calendar, grid |
+| The rules | oak, days, day_rules, forecast, harvest_rules, acorn, ground, calendar, grid |
 | Other plain functions | woodpecker, chains, news, pattern, salvage, starters, stage, dial, tiles, limbs |
 | State | world, hand, viewport, sketching, consent, dialogs, keys, grove, backup, sharing, sound, speaker |
 | The scene | scenery, mosaic, preview, undergrowth, bustle, trunk, acorn_art, chalk_art, bird_art |

@@ -5,9 +5,9 @@ import storage
 import widgets/toasts
 import ./acorn { Acorn, Width, freshest }
 import ./backup
-import ./calendar { Date, Day, days_between, is_harvest, is_ripe }
+import ./calendar { Date, Day, is_harvest, is_ripe }
 import ./chains { in_chains }
-import ./day_rules
+import ./days
 import ./dialogs
 import ./grid { Cell }
 import ./grove
@@ -118,7 +118,7 @@ fn least_seconds_in_day(tree: Oak) -> F64 {
 fn begin_day() {
   @day_seconds = 0.0
   helps = @bird_presses
-  moves = tend(it => pass_day(edit it, helps))
+  moves = tend(it => days.pass_day(edit it, helps))
   for move in in_chains(moves) { @bird.add(chore_for(move)) }
   if not @bird.rattling().is_empty() { sound.rattle() }
 }
@@ -139,75 +139,23 @@ fn tend<R: Owned>(change: pure fn(edit Oak) -> R) -> R {
 // This is a function so that the claim in app.stet can compare the two oaks.
 fn update(edit tree: Oak, take changed: Oak) { tree = changed }
 
-fn pass_day(edit tree: Oak, is_helped: Bool) -> List<Move> {
-  claim day_rules.all_hold(old tree, tree, result)
-  claim if is_helped and is_ripe(tree.day) { tree.is_whole() }
-  claim is_helped or every move in result { move.from != :basket }
-
-  if is_helped { tree.pass_day_with_help() } else { tree.pass_day() }
-}
-
-// Every day on the way still happens, unseen.
 pub fn skip_to(day: Day) {
-  helps = @bird_presses
-  tend(it => pass_days_until(edit it, day, helps))
-  sketching.end_preview()
-  catch_up()
+  jump((tree, is_helped) => days.pass_days_until(edit tree, day, is_helped))
 }
 
 // Unlike a skip, this leaves the calendar paused.
 pub fn stop_at(date: Date) {
-  (shown, helps) = (@today, @bird_presses)
-  tend(it => go_on_to(edit it, date, shown, helps))
-  sketching.end_preview()
-  catch_up()
+  shown = @today
+  jump((tree, is_helped) => days.go_on_to(edit tree, date, shown, is_helped))
   @is_playing = false
 }
 
-// The saved oak may be past the date that the page has shown, if another tab has played on.
-fn go_on_to(edit tree: Oak, date: Date, shown: Date, is_helped: Bool) {
-  spec days = days_between(old tree.date(), date)
-
-  // It goes to just that date, if that's in the coming year and isn't the page's today.
-  claim if date != shown and 0 <= days < 365 {
-    tree.date() == date and identical(tree, played_on(old tree, days, is_helped))
-  } else {
-    identical(tree, old tree)
-  }
-
-  if date == shown or tree.date().next(date.day) != date { return }
-  pass_days_until(edit tree, date.day, is_helped)
-}
-
-fn pass_days_until(edit tree: Oak, day: Day, is_helped: Bool) {
-  claim tree.day == day and identical(tree.holes, old tree.holes)
-  claim identical(tree.sketch, old tree.sketch)
-  claim day_rules.only_goes_forward(old tree, tree)
-  claim identical(tree, played_on(old tree, days_between(old tree.date(), tree.date()), is_helped))
-
-  // It never overshoots into a later year, and ends in the one that the wheel names.
-  claim days_between(old tree.date(), tree.date()) < 365
-  claim tree.date() == (old tree.date()).next(day)
-
-  while tree.day != day {
-    invariant day_rules.only_goes_forward(old tree, tree)
-    invariant identical(tree, played_on(old tree, days_between(old tree.date(), tree.date()), is_helped))
-    invariant days_between(old tree.date(), tree.date()) <= (day - old tree.day).floor_mod(365)
-
-    _ = pass_day(edit tree, is_helped)
-  }
-}
-
-// The oak once `begin_day` has passed this many days, one at a time.
-spec fn played_on(tree: Oak, days: Int, is_helped: Bool) -> Oak {
-  if days <= 0 { return tree }
-  day_after(played_on(tree, days - 1, is_helped), is_helped)
-}
-
-// Only the claim calls this, since a spec function can't call one that edits.
-fn day_after(take tree: Oak, is_helped: Bool) -> Oak {
-  _ = pass_day(edit tree, is_helped)
-  tree
+// Every day on the way still happens, unseen.
+fn jump(pass_days: pure fn(edit Oak, Bool)) {
+  is_helped = @bird_presses
+  tend(it => pass_days(edit it, is_helped))
+  sketching.end_preview()
+  catch_up()
 }
 
 pub fn newest_oak() -> Oak {
