@@ -6,6 +6,7 @@ import ./almanac { Almanac }
 import ./backup
 import ./bustle { Bustle }
 import ./calendar { month_of }
+import ./clock
 import ./day_rules
 import ./grove
 import ./hand
@@ -59,12 +60,13 @@ claim never uses Storage.set except [
   grove.keep,
   grove.forget,
   backup.record,
-  world.toggle_bird_presses,
+  clock.toggle_bird_presses,
   sketching.toggle_chalk,
   sound.toggle,
 ]
 
 task arrive {
+  clock.start_at(world.tree)
   world.warn_of_damaged_chalk()
   backup.restore()
   sharing.follow_link()

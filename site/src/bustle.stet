@@ -1,5 +1,6 @@
 // All that moves from frame to frame: the bird, and the acorns that are between holes.
 import ./acorn_art { Nut, lean_at }
+import ./acting
 import ./bird_art { Bird }
 import ./scenery { Layer }
 import ./sketching
@@ -12,12 +13,12 @@ pub view Bustle() {
       <Rattling/>
       <Airborne/>
     }
-    <Bird beak={world.bird.beak} faces_left={world.bird.faces_left} pose={world.bird.pose()}/>
+    <Bird beak={acting.bird.beak} faces_left={acting.bird.faces_left} pose={acting.bird.pose()}/>
   </Layer>
 }
 
 view Rattling() {
-  live moves = world.bird.rattling()
+  live moves = acting.bird.rattling()
 
   for move in @moves key move.from.cell() {
     at = point_of(move.from)
@@ -30,15 +31,15 @@ view Rattling() {
 
 view Airborne() {
   <g class="airborne">
-    for i, flight in world.bird.flights key i {
+    for i, flight in acting.bird.flights key i {
       <Nut
         at={flight.point()}
         girth={flight.move.acorn.girth(world.day)}
         turn={flight.share * 360.0}
       />
     }
-    if world.bird.carried() is some(move) {
-      <Nut at={world.bird.beak} girth={move.acorn.girth(world.day)}/>
+    if acting.bird.carried() is some(move) {
+      <Nut at={acting.bird.beak} girth={move.acorn.girth(world.day)}/>
     }
   </g>
 }

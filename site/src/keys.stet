@@ -1,8 +1,8 @@
 // The keyboard's shortcuts.
 import widgets/shortcuts { Command }
+import ./clock
 import ./hand { Tool }
 import ./sketching
-import ./world
 
 pub type Shortcut = choose(Tool) | chalk | preview | undo | redo | mirror | play
 
@@ -32,6 +32,6 @@ pub fn press(event: KeyEvent) {
     :undo => sketching.step_back()
     :redo => sketching.step_forward()
     :mirror => hand.toggle_mirror()
-    :play => world.toggle_play()
+    :play => clock.toggle_play()
   }
 }

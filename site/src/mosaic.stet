@@ -1,5 +1,6 @@
 // The holes in the trunk, the acorns that sit in them, and the chalk between them.
 import ./acorn_art { Hole, SetNut }
+import ./acting
 import ./chalk_art { Marks }
 import ./preview { Preview }
 import ./scenery { Layer }
@@ -15,12 +16,12 @@ view RealOak() {
   <Layer><Holes/></Layer>
   <Layer><Marks marks={world.marks}/></Layer>
   <Layer><SetAcorns/></Layer>
-  if world.looks_whole { <Layer><Glints/></Layer> }
+  if acting.looks_whole { <Layer><Glints/></Layer> }
 }
 
 // A hole that the bird has yet to reach shows as a white cross.
 view Holes() {
-  live undrilled = Set.of(world.bird.undrilled())
+  live undrilled = Set.of(acting.bird.undrilled())
 
   <g class="holes">
     for cell, width in world.tree.holes {
@@ -34,8 +35,8 @@ view Holes() {
 }
 
 view SetAcorns() {
-  <g class="set" class.whole={world.looks_whole}>
-    for cell, acorn in world.settled {
+  <g class="set" class.whole={acting.looks_whole}>
+    for cell, acorn in acting.settled {
       <SetNut at={center_of(cell)} girth={acorn.girth(world.day)}/>
     }
   </g>

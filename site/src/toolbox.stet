@@ -2,6 +2,8 @@
 import icons { Icon }
 import ./acorn { Tally, Width }
 import ./acorn_art { Nut }
+import ./acting
+import ./clock
 import ./hand { Tool }
 import ./oak { Refusal }
 import ./sketching
@@ -84,8 +86,8 @@ pub view Toolbox() {
       <input
         type="checkbox"
         role="switch"
-        checked={world.bird_presses}
-        on.change={world.toggle_bird_presses()}
+        checked={clock.bird_presses}
+        on.change={clock.toggle_bird_presses()}
       />
       "The bird presses too"
     </label>
@@ -93,7 +95,7 @@ pub view Toolbox() {
 }
 
 view Bit(width: Width, holes: Size) {
-  live filled = world.settled.count((_, acorn) => acorn.color(world.day) == width)
+  live filled = acting.settled.count((_, acorn) => acorn.color(world.day) == width)
 
   <button
     class="plain tool"

@@ -1,6 +1,7 @@
 // What's at the foot of the oak: the basket, the fallen acorns and the saplings.
 import ./acorn { Acorn, PickingDay }
 import ./acorn_art { Nut }
+import ./acting
 import ./calendar { Day, is_harvest }
 import ./ground { Sapling }
 import ./scenery { Layer }
@@ -20,7 +21,7 @@ pub view Undergrowth() {
 
 view FallenAcorns() {
   <g class="fallen">
-    for fallen in world.landed key fallen.spot.order {
+    for fallen in acting.landed key fallen.spot.order {
       <Nut
         at={resting_point(fallen.spot)}
         girth={fallen.acorn.girth(world.day)}

@@ -3,6 +3,7 @@ import page
 import widgets/list_keys
 import ./acorn { Acorn }
 import ./calendar { Date, Day, Month, date_of, days_in_year, is_harvest, is_ripe, month_of }
+import ./clock
 import ./dial { days_per_tile, first_day_of, tile_count, tile_of }
 import ./hand
 import ./stage { Point }
@@ -94,11 +95,11 @@ pub view YearWheel(today: Date) {
   fn click(event: PointerEvent) {
     chosen = @pressed.take() else return
     if event.click_count > 1 or hand.wait_out_double_click.running { return }
-    world.stop_at(chosen)
+    clock.stop_at(chosen)
   }
 
   fn enter() {
-    if @lit is not none { world.stop_at(@goal) }
+    if @lit is not none { clock.stop_at(@goal) }
   }
 
   <div class="wheel">
