@@ -7,6 +7,7 @@ import ./backup
 import ./bustle { Bustle }
 import ./calendar { month_of }
 import ./clock
+import ./damage
 import ./day_rules
 import ./grove
 import ./hand
@@ -67,7 +68,7 @@ claim never uses Storage.set except [
 
 task arrive {
   clock.start_at(world.tree)
-  world.warn_of_damaged_chalk()
+  damage.warn_of_chalk()
   backup.restore()
   sharing.follow_link()
 }

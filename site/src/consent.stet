@@ -5,6 +5,7 @@ import ./dialogs
 import ./hand
 import ./oak { Mismatch }
 import ./sketching
+import ./work
 import ./world
 
 table explanation(mismatch: Mismatch) -> Str {
@@ -29,7 +30,7 @@ pub action ask_to_drill() {
 
   dialogs.close()
   if not agrees { return }
-  if world.drill_sketch(seen) is some(mismatch) {
+  if work.drill_sketch(seen) is some(mismatch) {
     toasts.show(explanation(mismatch), kind: :warning, duration: 10s)
   } else {
     sketching.end_preview()

@@ -8,6 +8,7 @@ import ./oak { Refusal }
 import ./sketching
 import ./stage { Point, cell_under }
 import ./viewport
+import ./work
 import ./world
 
 pub type Tool = drill(Width) | press | rub_out
@@ -223,8 +224,8 @@ fn work_at(aimed: [Cell]) {
   cells = aimed.flat_map(cell => with_mirror_image(cell))
   match @tool {
     :drill(width) if sketching.chalks_first => sketching.draw(cells, width)
-    :drill(width) => for cell in cells { world.drill(cell, width) }
-    :press => for cell in cells { world.press(cell) }
+    :drill(width) => for cell in cells { work.drill(cell, width) }
+    :press => for cell in cells { work.press(cell) }
     :rub_out => sketching.draw(cells, none)
   }
 }

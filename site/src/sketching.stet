@@ -5,6 +5,7 @@ import ./acorn { Width }
 import ./grid { Cell }
 import ./hand
 import ./oak { Oak, Picture }
+import ./work
 import ./world
 
 // Switching ends the stroke, or a drag that began in chalk would go on as holes.
@@ -36,7 +37,7 @@ pub fn end_preview() { @is_previewing = false }
 
 // Puts this mark on the tiles, or with none rubs them out.
 pub fn draw(cells: [Cell], mark: Width?) {
-  claim never uses world.tend except [world.redraw]
+  claim never uses world.tend except [work.redraw]
 
   tree = reread_and_forget_stale_steps()
   marks = tree.marks_with(cells, mark)
@@ -51,7 +52,7 @@ pub fn end_step() {
 }
 
 pub fn wipe() {
-  claim never uses world.tend except [world.redraw]
+  claim never uses world.tend except [work.redraw]
 
   hand.end_stroke()
   draw(reread_and_forget_stale_steps().sketch.marks.keys(), none)
@@ -59,7 +60,7 @@ pub fn wipe() {
 }
 
 pub fn step_back() {
-  claim never uses world.tend except [world.redraw]
+  claim never uses world.tend except [work.redraw]
 
   hand.end_stroke()
   var marks = reread_and_forget_stale_steps().sketch.marks
@@ -67,7 +68,7 @@ pub fn step_back() {
 }
 
 pub fn step_forward() {
-  claim never uses world.tend except [world.redraw]
+  claim never uses world.tend except [work.redraw]
 
   hand.end_stroke()
   var marks = reread_and_forget_stale_steps().sketch.marks
@@ -75,7 +76,7 @@ pub fn step_forward() {
 }
 
 fn save(marks: Picture) {
-  world.redraw(marks)
+  work.redraw(marks)
   @last_chalked = world.tree
 }
 
