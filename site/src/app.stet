@@ -9,6 +9,7 @@ import ./calendar { month_of }
 import ./clock
 import ./damage
 import ./day_rules
+import ./double_click
 import ./grove
 import ./hand
 import ./keys
@@ -109,7 +110,7 @@ view Page() {
       <Menu/>
     </div>
     <dialog.ConfirmDialog/>
-    <toasts.ToastList on.pointerup={hand.wait_out_double_click()}/>
+    <toasts.ToastList on.pointerup={double_click.wait_out()}/>
     <tooltips.Tooltips/>
   </main>
 }

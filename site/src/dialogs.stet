@@ -1,5 +1,5 @@
 // Which dialog is up. The calendar waits for it.
-import ./hand
+import ./double_click
 
 pub type Kind = grove | help | question
 
@@ -9,5 +9,5 @@ pub fn show(kind: Kind) { @shown = kind }
 
 pub fn close() {
   @shown = none
-  hand.wait_out_double_click()
+  double_click.wait_out()
 }

@@ -3,6 +3,7 @@
 import browser
 import page
 import ./acorn { Width }
+import ./double_click
 import ./grid { Cell, Direction }
 import ./oak { Refusal }
 import ./sketching
@@ -60,7 +61,7 @@ pub fn toggle_mirror() { @is_mirrored = not @is_mirrored }
 
 pub fn pointer_down(event: PointerEvent) {
   is_alone = is_first_finger(event) and (@stroke?.pointer else event.id) == event.id
-  if event.button != 0 or not is_alone or wait_out_double_click.running { return let_go() }
+  if event.button != 0 or not is_alone or double_click.may_be_under_way { return let_go() }
 
   // On a tablet, a pen scrolls as a finger does. One that lands on a glide has come to stop it.
   may_scroll = event.touch or event.pen
@@ -82,13 +83,6 @@ fn is_first_finger(event: PointerEvent) -> Bool {
 // The second finger of a pinch may land anywhere on the page.
 pub fn pointer_down_anywhere(event: PointerEvent) {
   if @stroke is some(stroke) and stroke.pointer != event.id { let_go() }
-}
-
-// If the first half of a double click closes a dialog or a toast, the second lands on the trunk.
-pub action wait_out_double_click() {
-  restart if running
-
-  await sleep(500ms)
 }
 
 // The page may have brought the trunk to the mouse, so this doesn't take the aim from the arrows.

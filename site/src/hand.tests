@@ -1,6 +1,6 @@
 import random
 import test_tabs { BrowserTab, becomes_true, css, wait }
-import ./helpers { by_color, click_at, drag, has_acorn, oak_on, open_with, saved_oak, trunk }
+import ./helpers { by_color, click_at, drag, has_acorn, holes_made, oak_on, open_with, saved_oak, trunk }
 
 with test_tabs
 
@@ -143,42 +143,6 @@ test "an acorn that's pressed into a rattling hole waits until the bird has empt
   expect tab.count(css(".rattling")) == 1 and tab.count(css(".airborne .acorn, .set .acorn")) == 0
   wait(4s)
   expect has_acorn(tab, ".set .green", 60, 190) and has_acorn(tab, ".set .gold", 90, 190)
-}
-
-// The holes that the bird has yet to reach count too.
-fn holes_made(tab: BrowserTab) -> Int { tab.count(css(".holes .hole, .cross")) }
-
-test "a double click that closes a dialog doesn't drill, though a later click there does" {
-  set_time_limit(120s)
-  (dialog, button) = each(
-    ("Another oak", ".choice:last-child"),
-    ("Another oak", ".choice[aria-current]"),
-    ("Another oak", "dialog footer button"),
-    ("Help", "dialog footer button"),
-  )
-
-  // At this size, each of those buttons lies over a cell.
-  tab = open_with(oak_on(100, []))
-  tab.resize(2000, 1600)
-  tab.click(dialog)
-  tab.double_click(css(button))
-  expect holes_made(tab) == 0
-  wait(1s)
-  tab.pointer_down()
-  tab.pointer_up()
-  expect holes_made(tab) == 1
-}
-
-test "a double click that dismisses a toast over the trunk doesn't drill" {
-  tab = open_with(oak_on(100, []))
-  tab.resize(390, 500)
-  tab.visit("/?picture=gyy")
-  tab.scroll_by(trunk, 0, 300)
-  tab.double_click(css(".toasts button"))
-  expect holes_made(tab) == 0
-  wait(1s)
-  tab.pointer_down()
-  expect holes_made(tab) == 1
 }
 
 test "a touch with three fingers doesn't drill" {

@@ -33,6 +33,9 @@ pub fn has_acorn(tab: BrowserTab, selector: Str, x: Int, y: Int) -> Bool {
   tab.count(css("{selector}[transform^='translate({x} {y})']")) == 1
 }
 
+// The holes that the bird has yet to reach count too.
+pub fn holes_made(tab: BrowserTab) -> Int { tab.count(css(".holes .hole, .cross")) }
+
 pub fn date(tab: BrowserTab) -> Text { tab.texts(css(".date, .year")).join(", ") }
 
 pub const trunk = "The oak's trunk"

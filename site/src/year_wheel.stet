@@ -5,7 +5,7 @@ import ./acorn { Acorn }
 import ./calendar { Date, Day, Month, date_of, days_in_year, is_harvest, is_ripe, month_of }
 import ./clock
 import ./dial { days_per_tile, first_day_of, tile_count, tile_of }
-import ./hand
+import ./double_click
 import ./stage { Point }
 import ./viewport
 import ./world
@@ -94,7 +94,7 @@ pub view YearWheel(today: Date) {
   // The second half of a double click could slip back by a tile, and so go on by a year.
   fn click(event: PointerEvent) {
     chosen = @pressed.take() else return
-    if event.click_count > 1 or hand.wait_out_double_click.running { return }
+    if event.click_count > 1 or double_click.may_be_under_way { return }
     clock.stop_at(chosen)
   }
 
