@@ -1,10 +1,10 @@
 // What the person is doing: the tool that they've chosen, and the stroke that they're making with
 // it.
 import browser
-import page
 import ./acorn { Width }
+import ./aim
 import ./double_click
-import ./grid { Cell, Direction }
+import ./grid { Cell }
 import ./oak { Refusal }
 import ./sketching
 import ./stage { Point, cell_under }
@@ -39,18 +39,13 @@ data Stroke {
 
 pub var tool = Tool.drill(:green)
 pub var is_mirrored = false
-pub var aim: Cell? = none
 
 // Why the latest acorn wouldn't go in. It's forgotten after a few seconds.
 pub var refusal: Refusal? = none
 
 var stroke: Stroke? = none
 
-// The mouse's spot on the screen, while it's over the trunk. It has the aim unless the arrows do.
-var mouse: Point? = none
-var is_keyed = false
-
-pub live aimed_cells: List<Cell> = if @aim is some(cell) { with_mirror_image(cell) } else { [] }
+pub live aimed_cells: List<Cell> = if aim.ringed_cell is some(cell) { with_mirror_image(cell) } else { [] }
 
 pub fn choose(tool: Tool) {
   @tool = tool
@@ -69,7 +64,7 @@ pub fn pointer_down(event: PointerEvent) {
 
   // A click is for the ringed tile, even if that isn't the one under the mouse.
   point = point_in_scene(event)
-  if not may_scroll and cell_under(point) is some(cell) and @aim != cell { return work_at_aim() }
+  if not may_scroll and cell_under(point) is some(cell) and aim.ringed_cell != cell { return work_at_aim() }
 
   @stroke = Stroke { pointer: event.id, trunk_place: trunk_place(), at: point }
   if not may_scroll { begin_stroke() }
@@ -85,35 +80,9 @@ pub fn pointer_down_anywhere(event: PointerEvent) {
   if @stroke is some(stroke) and stroke.pointer != event.id { let_go() }
 }
 
-// The page may have brought the trunk to the mouse, so this doesn't take the aim from the arrows.
-pub fn pointer_enter(event: PointerEvent) {
-  if event.touch { return }
-  viewport.watch()
-  @mouse = viewport.spot_of(event)
-  aim_by_mouse()
-}
-
-task follow_mouse {
-  run while @mouse is not none
-  restart on viewport.frame
-
-  await page.watch_rect(".trunk", _ => aim_by_mouse())
-}
-
-fn aim_by_mouse() {
-  if not @is_keyed { @aim = cell_under_mouse() }
-}
-
-fn cell_under_mouse() -> Cell? {
-  place = try viewport.place_in(".trunk", try @mouse)
-  cell_under(Point(place.x * stage.width, place.y * stage.height))
-}
-
 pub fn pointer_move(event: PointerEvent) {
   point = point_in_scene(event)
-  @aim = cell_under(point)
-  @is_keyed = false
-  if not event.touch { @mouse = viewport.spot_of(event) }
+  aim.pointer_move(event, cell_under(point))
   if @stroke is some(stroke) and stroke.pointer == event.id {
     if stroke.has_begun { extend_stroke(point) } else { hold_back(event) }
   }
@@ -170,24 +139,17 @@ pub fn end_stroke() {
 }
 
 pub fn pointer_leave(event: PointerEvent) {
-  if not event.touch { @mouse = none }
+  aim.pointer_leave(event)
   let_go()
 }
 
 pub fn let_go() {
   end_stroke()
-  @is_keyed = false
-  aim_by_mouse()
-}
-
-// The first arrow key aims at the middle of the trunk.
-pub fn move_aim(direction: Direction) {
-  @is_keyed = true
-  @aim = if @aim is some(cell) { grid.neighbor(cell, direction) } else { grid.cell_count / 2 }
+  aim.reset()
 }
 
 pub fn work_at_aim() {
-  if @aim is some(cell) { begin_work_at(cell) }
+  if aim.ringed_cell is some(cell) { begin_work_at(cell) }
   if @stroke is none { sketching.end_step() }
 }
 

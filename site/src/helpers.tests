@@ -29,6 +29,10 @@ pub fn by_color(tab: BrowserTab, selector: Str) -> List<Int> {
   Width.all.map(width => tab.count(css("{selector}.{width.name}")))
 }
 
+pub fn has_hole(tab: BrowserTab, color: Str, x: Int, y: Int) -> Bool {
+  tab.count(css(".holes .hole.{color}[cx='{x}'][cy='{y}']")) == 1
+}
+
 pub fn has_acorn(tab: BrowserTab, selector: Str, x: Int, y: Int) -> Bool {
   tab.count(css("{selector}[transform^='translate({x} {y})']")) == 1
 }

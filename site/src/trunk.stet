@@ -1,6 +1,7 @@
 // The clear layer over the scene that takes the pointer and the keys, and shows where they're
 // aimed.
 import ./acorn
+import ./aim
 import ./grid
 import ./hand
 import ./stage { center_of, radius_of }
@@ -20,17 +21,17 @@ pub view Trunk() {
     on.pointermove={hand.pointer_move(event)}
     on.pointerup={hand.pointer_up()}
     on.pointercancel={hand.let_go()}
-    on.pointerenter={hand.pointer_enter(event)}
+    on.pointerenter={aim.pointer_enter(event)}
     on.pointerleave={hand.pointer_leave(event)}
     on.lostpointercapture={hand.end_stroke()}
     on.blur={hand.let_go()}
-    on.keydown.up.prevent={hand.move_aim(:up)}
-    on.keydown.down.prevent={hand.move_aim(:down)}
-    on.keydown.left.prevent={hand.move_aim(:left)}
-    on.keydown.right.prevent={hand.move_aim(:right)}
+    on.keydown.up.prevent={aim.step(:up)}
+    on.keydown.down.prevent={aim.step(:down)}
+    on.keydown.left.prevent={aim.step(:left)}
+    on.keydown.right.prevent={aim.step(:right)}
     on.keydown.enter.prevent={hand.work_at_aim()}
   >
-    if hand.aim is not none and hand.tool is :drill(_) { <Guides/> }
+    if aim.ringed_cell is not none and hand.tool is :drill(_) { <Guides/> }
     for cell in hand.aimed_cells {
       girth = if hand.tool is :drill(width) { width.girth } else { acorn.fresh_girth }
       <circle class="aim" cx={center_of(cell).x} cy={center_of(cell).y} r={radius_of(girth)}/>

@@ -1,26 +1,28 @@
 // The year as a ring of tiles, with a hand that points to today. Choosing a tile goes to its date.
-import page
 import widgets/list_keys
 import ./acorn { Acorn }
 import ./calendar { Date, Day, Month, date_of, days_in_year, is_harvest, is_ripe, month_of }
 import ./clock
 import ./dial { days_per_tile, first_day_of, tile_count, tile_of }
 import ./double_click
+import ./highlight { Tiled, highlight }
 import ./stage { Point }
-import ./viewport
 import ./world
 
 fn degrees_at(day: F64) -> F64 { (day * 360.0 / F64(days_in_year)).round_to(1) }
 
 fn degrees_of_tile(first: Day) -> F64 { degrees_at(F64(first) + F64(days_per_tile) / 2.0) }
 
-// The place is given as shares of the wheel's width and height.
-fn tile_in(place: Point) -> dial.Tile? {
-  dial.tile_under((place - Point(0.5, 0.5)) * 2.0 * dial.outer_radius)
+type Ring {}
+
+Ring is Tiled {
+  fn tile_in(self, place: Point) -> dial.Tile? {
+    dial.tile_under((place - Point(0.5, 0.5)) * 2.0 * dial.outer_radius)
+  }
 }
 
 fn tile_at(event: PointerEvent) -> dial.Tile? {
-  tile_in(Point(event.x / event.width, event.y / event.height))
+  Ring {}.tile_in(Point(event.x / event.width, event.y / event.height))
 }
 
 fn date_for(tile: dial.Tile, today: Date) -> Date { today.next(dial.day_for(tile, today.day)) }
@@ -30,13 +32,8 @@ pub view YearWheel(today: Date) {
   claim never uses world.tend except [click, enter]
   claim never uses world.replace_oak
 
-  // The pointer's tile is lit in place of the keys', until it leaves or they're used again.
-  var pointed: dial.Tile? = none
-  var keyed: dial.Tile? = none
-  live lit = if @pointed is none { @keyed } else { @pointed }
-
-  // The mouse's spot on the screen, while it's over the wheel.
-  var mouse: Point? = none
+  live light = highlight(".dial", Ring {})
+  live lit = @light.tile
 
   // The date that was named as the press came to its tile, since the day may turn before the click.
   var pressed: Date? = none
@@ -50,39 +47,18 @@ pub view YearWheel(today: Date) {
   live is_today = @tile == tile_of(today.day)
   live words = if @is_today { "Pause here: {@destination}" } else { "Go to {@destination}" }
 
-  fn light(tile: dial.Tile) {
-    @keyed = tile
-    @pointed = none
-  }
-
   fn step(move: list_keys.Move) {
-    if list_keys.item_after(move, @tile, tile_count, :wrap, _ => true) is some(next) { light(next) }
-  }
-
-  task follow_mouse {
-    run while @mouse is not none
-    restart on viewport.frame
-
-    await page.watch_rect(".dial", _ => point_by_mouse())
-  }
-
-  // The page may have brought the wheel to the mouse, so this doesn't take the light from the keys.
-  fn point_by_mouse() {
-    spot = @mouse else return
-    place = viewport.place_in(".dial", spot) else return
-    if @pointed is not none or @keyed is none { @pointed = tile_in(place) }
-  }
-
-  fn point(event: PointerEvent) {
-    @pointed = tile_at(event)
-    if not event.touch { @mouse = viewport.spot_of(event) }
+    if list_keys.item_after(move, @tile, tile_count, :wrap, _ => true) is some(next) {
+      @light.key_to(next)
+    }
   }
 
   // On the ring, a press is for the tile that's lit, even if that isn't the one under the mouse.
   fn press(event: PointerEvent) {
-    if event.touch { point(event) }
-    @pointed = if tile_at(event) is none { none } else { @lit }
-    @pressed = @pointed.map(tile => date_for(tile, today))
+    under = tile_at(event)
+    pressed_tile = if event.touch or under is none { under } else { @lit }
+    @light.point_at(pressed_tile)
+    @pressed = pressed_tile.map(tile => date_for(tile, today))
   }
 
   // A press may slide to another tile, or off the ring.
@@ -105,7 +81,7 @@ pub view YearWheel(today: Date) {
   <div class="wheel">
     <svg
       class="dial"
-      class.pointed={@pointed is not none}
+      class.pointed={@light.is_pointed}
       viewBox="-100 -100 200 200"
       role="slider"
       aria-label="Go to a date"
@@ -115,29 +91,20 @@ pub view YearWheel(today: Date) {
       aria-valuenow={@tile}
       aria-valuetext={if @is_today { @words } else { @destination }}
       tabindex="0"
-      on.pointerenter={
-        if event.touch { return }
-        viewport.watch()
-        @mouse = viewport.spot_of(event)
-        point_by_mouse()
-      }
-      on.pointermove={point(event)}
-      on.pointerleave={
-        @pointed = none
-        if not event.touch { @mouse = none }
-      }
+      on.pointerenter={@light.pointer_enter(event)}
+      on.pointermove={@light.pointer_move(event, tile_at(event))}
+      on.pointerleave={@light.pointer_leave(event)}
       on.pointerdown={press(event)}
       on.pointerup={release(event)}
       on.mousedown={
         @was_clicked = true
-        @keyed = none
+        @light.forget_keys()
       }
       on.click={click(event)}
-      on.focus={if not @was_clicked { light(tile_of(today.day)) }}
+      on.focus={if not @was_clicked { @light.key_to(tile_of(today.day)) }}
       on.blur={
         @was_clicked = false
-        @keyed = none
-        point_by_mouse()
+        @light.return_to_mouse()
       }
       on.keydown.left.prevent={step(:previous)}
       on.keydown.right.prevent={step(:next)}
@@ -147,7 +114,11 @@ pub view YearWheel(today: Date) {
       <g aria-hidden="true">
         for month in Month.all { <Initial month={month}/> }
       </g>
-      <path class="hand" d="M0-66l6 10h-12z" transform="rotate({degrees_at(F64(today.day) + 0.5)})"/>
+      <path
+        class="hand"
+        d="M0-66l6 10h-12z"
+        transform="rotate({degrees_at(F64(today.day) + 0.5)})"
+      />
       if @lit is not none { <Light first={first_day_of(@tile)}/> }
     </svg>
     <p><b class="date">{date_of(today.day)}</b><small class="year">"Year {today.year}"</small></p>
