@@ -155,8 +155,8 @@ It's all in site/src, with each file's tests and styles beside it.
 | Part | Files |
 |-|-|
 | The rules | oak, days, day_rules, forecast, harvest_rules, acorn, ground, calendar, grid |
-| Other plain functions | woodpecker, chains, news, pattern, salvage, starters, stage, dial, tiles, limbs |
-| State | world, damage, work, clock, acting, hand, aim, highlight, viewport, sketching, consent, dialogs, double_click, keys, grove, backup, sharing, sound, speaker |
+| Other plain functions | woodpecker, chains, news, pattern, salvage, starters, stage, dial, gesture, tiles, limbs |
+| State | world, damage, work, clock, acting, hand, stroke, aim, highlight, viewport, sketching, consent, dialogs, double_click, keys, grove, backup, sharing, sound, speaker |
 | The scene | scenery, mosaic, preview, undergrowth, bustle, trunk, acorn_art, chalk_art, bird_art |
 | The page and its controls | app, toolbox, sketchpad, almanac, year_wheel, menu, grove_dialog, help_dialog |
 

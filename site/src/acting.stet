@@ -15,8 +15,8 @@ live unfinished = @bird.unfinished()
 pub live settled = without_moves(world.tree.acorns, @unfinished)
 pub live looks_whole = not world.tree.holes.is_empty() and @settled.size == world.tree.holes.size
 
-pub live landed = world.tree.ground.fallen.filter(fallen =>
-  not @unfinished.any(move => move.to == :ground(fallen.spot))
+pub live landed = world.tree.ground.fallen.filter(
+  fallen => not @unfinished.any(move => move.to == :ground(fallen.spot))
 )
 
 fn without_moves(take acorns: Map<Cell, Acorn>, moves: [Move]) -> Map<Cell, Acorn> {

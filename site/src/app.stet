@@ -11,7 +11,6 @@ import ./damage
 import ./day_rules
 import ./double_click
 import ./grove
-import ./hand
 import ./keys
 import ./menu { Menu }
 import ./mosaic { Mosaic }
@@ -22,6 +21,7 @@ import ./sketching
 import ./sketchpad { Sketchpad }
 import ./sound
 import ./speaker { BrowserSpeaker, Speaker }
+import ./stroke
 import ./toolbox { Toolbox }
 import ./trunk { Trunk }
 import ./undergrowth { Undergrowth }
@@ -79,7 +79,7 @@ view Page() {
     class="page light {month_of(world.day).name}"
     on.pointerdown={
       if event.touch { viewport.watch() }
-      hand.pointer_down_anywhere(event)
+      stroke.pointer_down_anywhere(event)
     }
     on.pointerup={sound.wake()}
     on.keydown={

@@ -2,9 +2,9 @@
 import widgets/dialog
 import widgets/toasts
 import ./dialogs
-import ./hand
 import ./oak { Mismatch }
 import ./sketching
+import ./stroke
 import ./work
 import ./world
 
@@ -16,7 +16,7 @@ table explanation(mismatch: Mismatch) -> Str {
 pub action ask_to_drill() {
   skip if running
 
-  hand.end_stroke()
+  stroke.end()
   seen = world.newest_oak()
   if seen.sketch.marks.is_empty() { return }
   dialogs.show(:question)

@@ -1,4 +1,5 @@
-// Takes an oak through one day or many. Playing, skipping and the wheel all come down to `pass_day`.
+// Takes an oak through one day or many. Playing, skipping and the wheel all come down to
+// `pass_day`.
 import ./calendar { Date, Day, days_between, is_ripe }
 import ./day_rules
 import ./oak { Move, Oak }
@@ -57,4 +58,3 @@ fn day_after(take tree: Oak, is_helped: Bool) -> Oak {
   _ = pass_day(edit tree, is_helped)
   tree
 }
-

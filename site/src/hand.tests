@@ -1,5 +1,8 @@
 import test_tabs { BrowserTab, becomes_true, css, wait }
-import ./helpers { by_color, click_at, drag, has_acorn, has_hole, holes_made, oak_on, open_with, saved_oak, trunk }
+import ./helpers {
+  by_color, click_at, drag, has_acorn, has_hole, holes_made, oak_on, open_with, saved_oak, trunk,
+}
+import ./stage
 
 with test_tabs
 

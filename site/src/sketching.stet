@@ -3,13 +3,13 @@ import storage
 import extra/undo { History }
 import ./acorn { Width }
 import ./grid { Cell }
-import ./hand
 import ./oak { Oak, Picture }
+import ./stroke
 import ./work
 import ./world
 
 // Switching ends the stroke, or a drag that began in chalk would go on as holes.
-live saved_choice = storage.slot("chalk", false, on.outside_change: hand.end_stroke())
+live saved_choice = storage.slot("chalk", false, on.outside_change: stroke.end())
 pub live chalks_first = @saved_choice.value
 
 pub var is_previewing = false
@@ -28,7 +28,7 @@ pub live finished_marks = @step_began_with else world.marks
 var last_chalked = Oak()
 
 pub fn toggle_chalk() {
-  hand.end_stroke()
+  stroke.end()
   @saved_choice.set(not @chalks_first)
 }
 
@@ -54,7 +54,7 @@ pub fn end_step() {
 pub fn wipe() {
   claim never uses world.tend except [work.redraw]
 
-  hand.end_stroke()
+  stroke.end()
   draw(reread_and_forget_stale_steps().sketch.marks.keys(), none)
   end_step()
 }
@@ -62,7 +62,7 @@ pub fn wipe() {
 pub fn step_back() {
   claim never uses world.tend except [work.redraw]
 
-  hand.end_stroke()
+  stroke.end()
   var marks = reread_and_forget_stale_steps().sketch.marks
   if @history.undo(edit marks) { save(marks) }
 }
@@ -70,7 +70,7 @@ pub fn step_back() {
 pub fn step_forward() {
   claim never uses world.tend except [work.redraw]
 
-  hand.end_stroke()
+  stroke.end()
   var marks = reread_and_forget_stale_steps().sketch.marks
   if @history.redo(edit marks) { save(marks) }
 }

@@ -108,8 +108,6 @@ view Bit(width: Width, holes: Size) {
       <Nut at={Point(0, 0)} girth={width.girth - 8}/>
     </svg>
     <span><b>{width_title(width)}</b><small>"for {width.name}"</small></span>
-    <small class="tally" id="tally-{width.name}">
-      "{@filled} of {holes} full"
-    </small>
+    <small class="tally" id="tally-{width.name}">"{@filled} of {holes} full"</small>
   </button>
 }

@@ -5,6 +5,7 @@ import ./aim
 import ./grid
 import ./hand
 import ./stage { center_of, radius_of }
+import ./stroke
 import ./viewport
 import ./world
 
@@ -17,19 +18,19 @@ pub view Trunk() {
     aria-label="The oak's trunk"
     aria-describedby="trunk-keys"
     tabindex="0"
-    on.pointerdown={hand.pointer_down(event)}
-    on.pointermove={hand.pointer_move(event)}
-    on.pointerup={hand.pointer_up()}
-    on.pointercancel={hand.let_go()}
+    on.pointerdown={stroke.pointer_down(event)}
+    on.pointermove={stroke.pointer_move(event)}
+    on.pointerup={stroke.pointer_up()}
+    on.pointercancel={stroke.end_and_reset_aim()}
     on.pointerenter={aim.pointer_enter(event)}
-    on.pointerleave={hand.pointer_leave(event)}
-    on.lostpointercapture={hand.end_stroke()}
-    on.blur={hand.let_go()}
+    on.pointerleave={stroke.pointer_leave(event)}
+    on.lostpointercapture={stroke.end()}
+    on.blur={stroke.end_and_reset_aim()}
     on.keydown.up.prevent={aim.step(:up)}
     on.keydown.down.prevent={aim.step(:down)}
     on.keydown.left.prevent={aim.step(:left)}
     on.keydown.right.prevent={aim.step(:right)}
-    on.keydown.enter.prevent={hand.work_at_aim()}
+    on.keydown.enter.prevent={stroke.work_at_ring()}
   >
     if aim.ringed_cell is not none and hand.tool is :drill(_) { <Guides/> }
     for cell in hand.aimed_cells {

@@ -69,6 +69,17 @@ test "a pinch uses no tool, wherever its fingers land and whatever the first has
   expect (contents(tab) - count).abs() == 3
 }
 
+test "a finger's stroke shows a quarter of a second after it has slid, though it slides on" {
+  set_time_limit(120s)
+  tab = open_ready_for(:drilling)
+  tab.finger_down(trunk, 120, 398)
+  for (x, holes) in [(180.0, 0), (240.0, 5)] {
+    tab.finger_move(trunk, x, 398)
+    wait(150ms)
+    expect contents(tab) == holes
+  }
+}
+
 test "a second finger that comes late stops a stroke, which keeps what it has made" {
   set_time_limit(120s)
   (x, y) = each(elsewhere)

@@ -34,6 +34,9 @@ fn follow_drilling(new_holes: [Cell]) {
 }
 
 pub fn press(cell: Cell) {
-  if world.tree.refusal_to_press(cell) is not none or not world.tend(it => it.press(cell)) { return }
+  if world.tree.refusal_to_press(cell) is not none or not world.tend(it => it.press(cell)) {
+    return
+  }
+
   acting.show_press(freshest(world.day), cell)
 }
