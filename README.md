@@ -156,7 +156,7 @@ It's all in site/src, with each file's tests and styles beside it.
 |-|-|
 | The rules | oak, days, day_rules, forecast, harvest_rules, acorn, ground, calendar, grid |
 | Other plain functions | woodpecker, chains, news, pattern, salvage, starters, stage, dial, gesture, tiles, limbs |
-| State | world, damage, work, clock, acting, hand, stroke, aim, highlight, viewport, sketching, consent, dialogs, double_click, keys, grove, backup, sharing, sound, speaker |
+| State | world, damage, work, clock, acting, hand, stroke, aim, date_picker, highlight, viewport, sketching, consent, dialogs, double_click, keys, grove, backup, sharing, sound, speaker |
 | The scene | scenery, mosaic, preview, undergrowth, bustle, trunk, acorn_art, chalk_art, bird_art |
 | The page and its controls | app, toolbox, sketchpad, almanac, year_wheel, menu, grove_dialog, help_dialog |
 

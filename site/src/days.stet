@@ -1,5 +1,4 @@
-// Takes an oak through one day or many. Playing, skipping and the wheel all come down to
-// `pass_day`.
+// Takes an oak through one day or many, for playing, skipping and the wheel alike.
 import ./calendar { Date, Day, days_between, is_ripe }
 import ./day_rules
 import ./oak { Move, Oak }

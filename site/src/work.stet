@@ -34,9 +34,6 @@ fn follow_drilling(new_holes: [Cell]) {
 }
 
 pub fn press(cell: Cell) {
-  if world.tree.refusal_to_press(cell) is not none or not world.tend(it => it.press(cell)) {
-    return
-  }
-
-  acting.show_press(freshest(world.day), cell)
+  if world.tree.refusal_to_press(cell) is not none { return }
+  if world.tend(it => it.press(cell)) { acting.show_press(freshest(world.day), cell) }
 }

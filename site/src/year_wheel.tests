@@ -4,6 +4,7 @@ import test_tabs { BrowserTab, becomes_true, css, wait }
 import ./helpers {
   by_color, click_at, date, has_acorn, marks, oak_on, open_with, saved_oak, sketched,
 }
+import ./stage { Point }
 import ./starters
 
 with test_tabs
