@@ -1,8 +1,7 @@
 import json
 import test_tabs { BrowserTab, css, open_tab, wait }
 import ./helpers {
-  by_color, click_at, marks, oak_on, open_chalking, open_with, saved_oak, sketched, trunk,
-  work_leftward,
+  by_color, click_at, marks, oak_on, open_chalking, open_with, saved_oak, sketched, work_leftward,
 }
 
 with test_tabs
@@ -104,17 +103,13 @@ test "two tabs that walk to different oaks end up at the later one, and lose nei
   second = open_tab("/")
   second.click("Another oak")
   walk(first, "A bare oak")
-  drill_middle(first)
+  work_leftward(first, 1)
   second.click(css(".choice b", text: "224 holes"))
   for tab in [first, second] {
     expect choices(tab) == ["224 holes", "1 hole", "2 holes", "A bare oak"]
   }
 
   expect first.is_visible("Play") and second.is_visible("Pause")
-}
-
-fn drill_middle(tab: BrowserTab) {
-  for key in ["left", "enter"] { tab.press_in(trunk, key) }
 }
 
 // This tab still shows the oak with two holes, and one with a single hole in the grove. It was
@@ -147,7 +142,7 @@ test "a hole that couldn't be saved is kept by a walk, once there's room" {
   tab = open_with(oak_on(76, [:green, :brown]))
   tab.click("Pause")
   tab.set_storage_full(true)
-  drill_middle(tab)
+  work_leftward(tab, 1)
   walk(tab, "A bare oak")
   tab.set_storage_full(false)
   walk(tab, "A bare oak")
@@ -166,7 +161,7 @@ test "an oak stays in the grove if the walk to it can't be saved" {
 
 test "a tab that missed another's drilling adds its hole to theirs" {
   tab = open_behind_the_times()
-  drill_middle(tab)
+  work_leftward(tab, 1)
   tab.reload()
   expect by_color(tab, ".holes .hole") == [1, 3, 0, 0]
 }
@@ -201,7 +196,7 @@ test "an oak isn't lost if another tab's clock saves over the walk to it" {
 
 test "an open tab doesn't bring back an oak when the page's storage is cleared" {
   tab = open_with(oak_on(76, [:green, :brown]))
-  drill_middle(tab)
+  work_leftward(tab, 1)
   tab.store(:local, "oak", none)
   expect choices(tab) == ["291 holes", "224 holes", "A bare oak"]
 }
@@ -231,7 +226,7 @@ test "there's one warning for each save that has lost an oak, and none otherwise
 test "a hole outlasts a crash of the browser" {
   tab = open_with(oak_on(76, [:green, :brown]))
   on_disk = tab.stored(:local, "oak")
-  drill_middle(tab)
+  work_leftward(tab, 1)
   tab.store(:local, "oak", on_disk, is_heard: false)
   tab.reload()
   expect choices(tab) == ["2 holes", "3 holes", "224 holes", "A bare oak"]
@@ -240,8 +235,7 @@ test "a hole outlasts a crash of the browser" {
 test "a picture that a crash took comes back once, though its spare copy is late" {
   tab = open_with(oak_on(0, []))
   on_disk = tab.stored(:local, "oak")
-  for _ in 0..3 { drill_middle(tab) }
-
+  work_leftward(tab, 3)
   spare = tab.stored(:unsent, "pictures")
   tab.store(:local, "oak", on_disk, is_heard: false)
   tab.store(:unsent, "pictures", "[]", is_heard: false)
@@ -254,7 +248,7 @@ test "a picture that a crash took comes back once, though its spare copy is late
 
 test "a drilled picture comes back when its oak is damaged, once there's room" {
   tab = open_with(oak_on(76, [:green, :brown]))
-  drill_middle(tab)
+  work_leftward(tab, 1)
   tab.store(:local, "oak", `{"day":900}`)
   tab.set_storage_full(true)
   tab.reload()

@@ -14,12 +14,22 @@ pub fn oak_on(day: Int, widths: [Width]) -> Oak {
 }
 
 // The sound is off, which lets most tests stay in the simulated browser.
-pub fn open_with(tree: Oak, browser: Str = "tab", is_phone: Bool = false) -> BrowserTab {
+pub fn open_with(
+  tree: Oak,
+  browser: Str = "tab",
+  is_phone: Bool = false,
+  in_grove: Oak? = none,
+  frame_rate: Int = 10,
+) -> BrowserTab {
   tab = open_blank_tab(browser: browser)
   if is_phone { tab.add_touch_screen() }
   tab.store(:local, "oak", json.encode(tree))
+  if in_grove is some(other) {
+    tab.store(:local, "grove", json.fill(`{"oaks": [?]}`, other))
+  }
+
   tab.store(:local, "sound", "false")
-  tab.set_frame_rate(10)
+  tab.set_frame_rate(frame_rate)
   tab.visit("/")
   tab
 }

@@ -1,19 +1,13 @@
-// An oak with these holes along its top row.
-fn oak_with(widths: [Width]) -> Oak {
-  var oak = Oak()
-  for cell, width in widths { _ = oak.drill(cell, width) }
-
-  oak
-}
+import ./helpers { oak_on }
 
 test "a hole keeps its width when it's drilled again" {
-  var oak = oak_with([:brown])
+  var oak = oak_on(0, [:brown])
   expect not oak.drill(0, :green)
   expect oak.holes.values() == [:brown]
 }
 
 test "a fresh acorn only goes into an empty hole of the widest kind" {
-  var oak = oak_with([:green, :gold])
+  var oak = oak_on(0, [:green, :gold])
   expect oak.press(0)
   expect oak.refusal_to_press(0) == :taken
   expect oak.refusal_to_press(1) == :too_tight
@@ -22,7 +16,7 @@ test "a fresh acorn only goes into an empty hole of the widest kind" {
 }
 
 test "a saved oak is refused if an acorn doesn't fit its hole" {
-  var oak = oak_with([:green])
+  var oak = oak_on(0, [:green])
   _ = oak.press(0)
   saved = json.encode(oak)
   expect json.try_decode<Oak>(saved) == oak
@@ -38,7 +32,7 @@ fn moves_on(edit oak: Oak, day: Day) -> List<(Place, Place)> {
 }
 
 test "an acorn goes through ever tighter holes, and then drops" {
-  var oak = oak_with([:green, :gold, :russet, :brown])
+  var oak = oak_on(0, [:green, :gold, :russet, :brown])
   _ = oak.press(0)
   expect moves_on(edit oak, 20) == [(:hole(0), :hole(1))]
   expect moves_on(edit oak, 40) == [(:hole(1), :hole(2))]
@@ -48,14 +42,14 @@ test "an acorn goes through ever tighter holes, and then drops" {
 }
 
 test "when two acorns need the only tighter hole, one drops" {
-  var oak = oak_with([:green, :green, :gold, :russet])
+  var oak = oak_on(0, [:green, :green, :gold, :russet])
   expect oak.press(0) and oak.press(1)
   expect moves_on(edit oak, 20)
     == [(:hole(0), :hole(2)), (:hole(1), :ground(Spot { below: 1, order: 0 }))]
 }
 
 test "an acorn takes the nearest hole, unless an older one has just freed another" {
-  var oak = oak_with([:russet, :green, :gold, :brown, :gold, :green])
+  var oak = oak_on(0, [:russet, :green, :gold, :brown, :gold, :green])
   _ = oak.press(5)
   expect moves_on(edit oak, 20) == [(:hole(5), :hole(4))]
   _ = oak.press(1)
@@ -63,7 +57,7 @@ test "an acorn takes the nearest hole, unless an older one has just freed anothe
 }
 
 test "with no wide holes, acorns dry in the basket until they fit" {
-  var oak = oak_with([:brown, :brown]), pressed_on = List<Int>()
+  var oak = oak_on(0, [:brown, :brown]), pressed_on = List<Int>()
   for day in 1..100 {
     if oak.pass_day_with_help().any(move => move.from == :basket) { pressed_on.push(day) }
   }
@@ -93,7 +87,7 @@ fn replay(take acorns: Map<Cell, Acorn>, moves: [Move], holes: Picture) -> Map<C
 }
 
 test "the day's moves tell all that happened, and each is to a tighter hole" (steps: List<Step>) {
-  var oak = oak_with([:green, :green, :gold])
+  var oak = oak_on(0, [:green, :green, :gold])
   for step in steps {
     match step {
       :drill(cell, width) => _ = oak.drill(cell, width)
@@ -108,7 +102,7 @@ test "the day's moves tell all that happened, and each is to a tighter hole" (st
 }
 
 test "four acorns that are pressed in by hand at the right times make a whole picture" {
-  var oak = oak_with([:green, :gold, :russet, :brown])
+  var oak = oak_on(0, [:green, :gold, :russet, :brown])
   for day in [5, 25, 45, 65] {
     _ = moves_on(edit oak, day)
     expect not oak.is_whole() and oak.press(0)
@@ -152,7 +146,7 @@ test "whenever it's drilled, a picture with two holes alike is whole on just the
 }
 
 test "a mark replaces another, a hole takes none, and a drill removes the one on its tile" {
-  var oak = oak_with([:brown])
+  var oak = oak_on(0, [:brown])
   oak.redraw(oak.marks_with([0, 1, 2, 3, 4], :green), "first")
   oak.redraw(oak.marks_with([2], :gold), "second")
   oak.redraw(oak.marks_with([0, 3], none), "third")
@@ -162,7 +156,7 @@ test "a mark replaces another, a hole takes none, and a drill removes the one on
 }
 
 test "a sketch outlasts a year and a save" {
-  var oak = oak_with([:green])
+  var oak = oak_on(0, [:green])
   oak.redraw(oak.marks_with([1, 2], :gold), "id")
   sketch = copy oak.sketch
   for _ in 0..400 { _ = oak.pass_day_with_help() }

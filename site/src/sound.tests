@@ -1,6 +1,5 @@
-import json
 import test_tabs { BrowserTab, becomes_true, css, wait }
-import ./helpers { oak_on, open_with, trunk }
+import ./helpers { oak_on, open_with, saved_oak, work_leftward }
 import ./oak { Oak }
 
 with test_tabs, Speaker = SilentSpeaker {}
@@ -34,8 +33,8 @@ fn count(sound: Heard) -> Int {
 
 test "a hole is drummed, its acorn tapped in, and the whole picture chimes" {
   tab = open_aloud(oak_on(74, []))
-  for key in ["left", "enter", "p"] { tab.press_in(trunk, key) }
-
+  work_leftward(tab, 1)
+  tab.press("p")
   wait(8s)
   expect Heard.all.map(count) == [0, 1, 0, 1, 1]
 }
@@ -60,14 +59,13 @@ test "at any pace, every loose day and every drilling is heard, whatever else is
   tab = open_aloud(tree)
   tab.click(each("1×", "3×", "8×"))
   for _ in 0..4 {
-    for key in ["left", "enter"] { tab.press_in(trunk, key) }
-
+    work_leftward(tab, 1)
     wait(1500ms)
   }
 
   tab.click("Pause")
   wait(5s)
-  today = json.decode<Oak>(tab.stored(:local, "oak") else "").day
+  today = saved_oak(tab).day
   var loose_days = 0
   while tree.day != today {
     if tree.pass_day_with_help().any(move => move.from != :basket) { loose_days += 1 }

@@ -1,6 +1,6 @@
 import json
-import test_tabs { BrowserTab, css, open_blank_tab, open_tab }
-import ./helpers { oak_on, trunk }
+import test_tabs { BrowserTab, css, open_tab }
+import ./helpers { oak_on, open_with, saved_oak, work_leftward }
 import ./pattern
 
 with test_tabs
@@ -11,26 +11,24 @@ type Deed = walk_to_bare | walk_to_latest | walk_to_earliest | drill | skip | re
 data Turn { is_second_tab: Bool, deed: Deed, is_heard: Bool }
 type Turns = List<Turn> where it.size <= 10
 
-fn open_in(browser: Str) -> BrowserTab {
-  tab = open_blank_tab(browser: browser)
-  tab.store(:local, "oak", json.encode(oak_on(70, [:brown])))
-  tab.store(:local, "grove", json.fill(`{"oaks": [?]}`, oak_on(70, [:gold])))
-  tab.store(:local, "sound", "false")
-  tab.set_frame_rate(1)
-  tab.visit("/")
-  tab
+fn open_two_oaks(browser: Str) -> BrowserTab {
+  open_with(oak_on(70, [:brown]), browser: browser, in_grove: oak_on(70, [:gold]), frame_rate: 1)
 }
 
 // The oak on the page comes first.
 fn saved_oaks(tab: BrowserTab) -> List<Oak> {
   grove = json.parse(tab.stored(:local, "grove") else "")
   var oaks = grove.at("oaks").decode<List<Oak>>()
-  oaks.insert(0, json.decode<Oak>(tab.stored(:local, "oak") else ""))
+  oaks.insert(0, saved_oak(tab))
   oaks
 }
 
 fn pictures_of(oaks: [Oak]) -> List<Text> {
   oaks.filter(tree => not tree.holes.is_empty()).map(tree => pattern.to_link(tree.holes)).sorted()
+}
+
+fn has_picture(oaks: [Oak], wanted: Oak) -> Bool {
+  oaks.any(tree => wanted.holes.all((cell, width) => tree.holes.get(cell) == width))
 }
 
 fn act(tab: BrowserTab, deed: Deed) {
@@ -39,7 +37,7 @@ fn act(tab: BrowserTab, deed: Deed) {
     :walk_to_bare => tab.click("A bare oak")
     :walk_to_latest => tab.click(css(".choice:nth-child(2)"))
     :walk_to_earliest => tab.click(css(".choice:nth-child({tab.count(css(".choice")) - 1})"))
-    :drill => for key in ["left", "enter"] { tab.press_in(trunk, key) }
+    :drill => work_leftward(tab, 1)
     :skip => tab.click(css(".almanac > button"))
     :reload => tab.reload()
   }
@@ -49,7 +47,7 @@ test "whatever two tabs do, no saved picture is lost, doubled or changed but by 
   turns: Turns,
 ) {
   set_time_limit(180s)
-  tabs = [open_in("first"), open_in("second")]
+  tabs = [open_two_oaks("first"), open_two_oaks("second")]
   for turn in turns {
     (tab, other) = if turn.is_second_tab { (tabs[1], tabs[0]) } else { (tabs[0], tabs[1]) }
     var expected = saved_oaks(tab)
@@ -68,13 +66,9 @@ test "whatever two tabs do, no saved picture is lost, doubled or changed but by 
   }
 }
 
-fn has_picture(oaks: [Oak], wanted: Oak) -> Bool {
-  oaks.any(tree => wanted.holes.all((cell, width) => tree.holes.get(cell) == width))
-}
-
 test "when two tabs act in the same instant, every picture that either saved is kept" {
   set_time_limit(180s)
-  tabs = [open_in("first"), open_in("second")]
+  tabs = [open_two_oaks("first"), open_two_oaks("second")]
   keys = ["grove", "oak"]
   before = keys.map(key => tabs[0].stored(:local, key))
   for tab in tabs {
@@ -99,7 +93,7 @@ test "when two tabs act in the same instant, every picture that either saved is 
 }
 
 test "whatever is done next, in this tab or a new one, the bird presses only if it was left to" {
-  tab = open_in("only")
+  tab = open_two_oaks("only")
   presses = each(false, true)
   for _ in 0..if presses { 2 } else { 1 } { tab.click("The bird presses too") }
 
@@ -111,7 +105,7 @@ test "whatever is done next, in this tab or a new one, the bird presses only if 
 
 test "a crash that undoes any of the latest saves loses no picture that was drilled" {
   set_time_limit(120s)
-  tab = open_in("only")
+  tab = open_two_oaks("only")
   on_disk = Map.of(["grove", "oak"], key => (key, tab.stored(:local, key)))
   for deed in [Deed.drill, each(Deed.walk_to_bare, Deed.walk_to_latest, Deed.skip), :drill] {
     act(tab, deed)
@@ -128,7 +122,7 @@ test "a crash that undoes any of the latest saves loses no picture that was dril
 
 test "a new sketch is kept if another tab saves over it in the same instant" {
   set_time_limit(120s)
-  (chalker, other) = (open_in("first"), open_in("second"))
+  (chalker, other) = (open_two_oaks("first"), open_two_oaks("second"))
   chalker.click("Chalk first")
   act(chalker, :drill)
   act(other, each(Deed.walk_to_bare, Deed.drill, Deed.skip))
