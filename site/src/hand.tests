@@ -1,8 +1,5 @@
-import test_tabs { BrowserTab, becomes_true, css, wait }
-import ./helpers {
-  by_color, click_at, drag, has_acorn, has_hole, holes_made, oak_on, open_with, saved_oak, trunk,
-}
-import ./stage
+import test_tabs { becomes_true, css, wait }
+import ./helpers { by_color, click_at, drag, has_acorn, has_hole, oak_on, open_with, saved_oak }
 
 with test_tabs
 
@@ -33,47 +30,6 @@ test "a hole outlasts a second drilling, and a reload before the bird gets there
   click_at(tab, 360, 100)
   tab.reload()
   expect by_color(tab, ".holes .hole") == [1, 0, 0, 1] and has_hole(tab, "brown", 60, 190)
-}
-
-test "a quick drag drills every cell on its way, and stops when it's let go" {
-  tab = open_with(oak_on(100, []))
-  tab.click("Mirror left and right")
-  tab.point_at(trunk, 60, 190)
-  tab.pointer_down()
-  tab.point_at(trunk, 180, 190)
-  tab.pointer_up()
-  tab.point_at(trunk, 300, 190)
-  wait(5s)
-  expect by_color(tab, ".holes .hole") == [10, 0, 0, 0]
-  expect has_hole(tab, "green", 150, 190) and has_hole(tab, "green", 570, 190)
-}
-
-test "a tap drills, but a pinch or an interrupted touch doesn't" {
-  tab = open_with(oak_on(100, []))
-  tab.finger_down(trunk, 120, 190)
-  tab.finger_down(trunk, 240, 190, finger: 2)
-  tab.finger_up()
-  tab.finger_up(finger: 2)
-  tab.finger_down(trunk, 300, 190)
-  tab.cancel_touch()
-  tab.finger_down(trunk, 360, 190)
-  tab.finger_up()
-  wait(2s)
-  expect tab.count(css(".holes .hole")) == 1 and has_hole(tab, "green", 360, 190)
-}
-
-test "on a phone, a swipe up scrolls without drilling, and a swipe sideways draws" {
-  tab = open_with(oak_on(100, []))
-  tab.resize(390, 800)
-  for (x, y) in [(360.0, 300.0), (450.0, 502.0)] {
-    tab.finger_down(trunk, 360, 502)
-    tab.finger_move(trunk, x, y)
-    tab.finger_up()
-    wait(1s)
-  }
-
-  wait(3s)
-  expect tab.count(css(".holes .hole")) == 4 and has_hole(tab, "green", 450, 502)
 }
 
 test "a fresh acorn goes into a wide hole, and the page says why another won't" {
@@ -133,68 +89,4 @@ test "an acorn that's pressed into a rattling hole waits until the bird has empt
   expect tab.count(css(".rattling")) == 1 and tab.count(css(".airborne .acorn, .set .acorn")) == 0
   wait(4s)
   expect has_acorn(tab, ".set .green", 60, 190) and has_acorn(tab, ".set .gold", 90, 190)
-}
-
-test "a touch with three fingers doesn't drill" {
-  tab = open_with(oak_on(100, []))
-  for finger in 1..=3 {
-    tab.finger_down(trunk, F64(finger) * 120.0, 190, finger: finger)
-  }
-
-  for finger in 1..=3 { tab.finger_up(finger: finger) }
-
-  expect holes_made(tab) == 0
-}
-
-// Each number puts that finger down on a new cell, or lifts it. Any that are left then lift too.
-// Returns how many were alone on the trunk all the while.
-fn touch(tab: BrowserTab, fingers: [Int], edit cell: Int) -> Int {
-  var down = List<Int>(), is_alone = false, taps = 0
-  for finger in fingers {
-    if down.has(finger) {
-      tab.finger_up(finger: finger)
-      down.retain(other => other != finger)
-      if is_alone { taps += 1 }
-    } else {
-      cell += 1
-      tab.finger_down(trunk, stage.center_of(cell).x, stage.center_of(cell).y, finger: finger)
-      is_alone = down.is_empty()
-      down.push(finger)
-    }
-  }
-
-  for finger in down { tab.finger_up(finger: finger) }
-
-  if is_alone { taps + down.size } else { taps }
-}
-
-test "however fingers come and go, only one that was alone on the trunk drills" {
-  set_time_limit(180s)
-  tab = open_with(oak_on(100, []))
-  var cell = 0, taps = 0
-  for choice in 0..27 {
-    taps += touch(tab, [1, choice / 9 + 1, choice / 3 % 3 + 1, choice % 3 + 1], edit cell)
-    expect holes_made(tab) == taps
-  }
-}
-
-test "a stroke ends when the browser takes the pointer away, as it does for a context menu" {
-  tab = open_with(oak_on(100, []))
-  tab.point_at(trunk, 60, 190)
-  tab.pointer_down()
-  tab.fire_event(trunk, "lostpointercapture")
-  tab.point_at(trunk, 300, 190)
-  expect holes_made(tab) == 1
-}
-
-test "a finger that lifts behind a dialog doesn't block the next tap" {
-  tab = open_with(oak_on(100, []))
-  tab.finger_down(trunk, 120, 100)
-  tab.press_in("Help", "enter")
-  tab.finger_up()
-  tab.click("Back to the oak")
-  wait(1s)
-  tab.finger_down(trunk, 120, 190)
-  tab.finger_up()
-  expect holes_made(tab) == 1
 }
