@@ -1,4 +1,5 @@
-"""Drives the built site in Chromium, for what a page test can't do: glide, and stay zoomed in.
+"""Drives the built site in Chromium, for what a page test can't do: glide, stay zoomed in, or use a pen
+or the middle button. Each of the other scripts here checks one rule, which its first lines give.
 
 Points are in pixels of the screen, from its top left corner, however the page is zoomed.
 """
@@ -19,7 +20,9 @@ class QuietHandler(http.server.SimpleHTTPRequestHandler):
         pass
 
 
-class Phone:
+class Tab:
+    """One tab at a time, on a phone or a desktop, with fingers, a pen or a mouse."""
+
     def __init__(self, chromium, address):
         self.chromium, self.address = chromium, address
         self.calls, self.session, self.context, self.unread = 0, None, None, b""
@@ -161,7 +164,7 @@ class Phone:
 
 
 @contextlib.contextmanager
-def phone():
+def open_tab():
     names = [os.environ.get("CHROME"), os.environ.get("CHROME_PATH"), "chromium", "chromium-browser", "google-chrome"]
     program = next(filter(None, map(shutil.which, filter(None, names))), None)
     assert program, "this needs Chromium, on PATH or at CHROME_PATH"
@@ -175,4 +178,4 @@ def phone():
         # Chromium's pipe is descriptors 3 and 4. It stops by itself when they close.
         command = ["sh", "-c", 'exec "$@" 3<&0 4>&1 </dev/null >/dev/null 2>&1', "sh", program, *flags]
         with subprocess.Popen(command, stdin=subprocess.PIPE, stdout=subprocess.PIPE, bufsize=0) as chromium:
-            yield Phone(chromium, f"http://127.0.0.1:{server.server_port}")
+            yield Tab(chromium, f"http://127.0.0.1:{server.server_port}")

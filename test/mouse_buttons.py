@@ -1,8 +1,8 @@
 #!/usr/bin/env -S python3 -B
 """Only the mouse's left button uses the tool. A page test has no middle button to try."""
-from chromium import phone
+from chromium import open_tab
 
-with phone() as tab:
+with open_tab() as tab:
     tab.open_bare(1280, 800, is_mobile=False)
     first_tile = tab.on_trunk(60, 190)
     tab.mouse("Moved", first_tile)
