@@ -40,7 +40,7 @@ The ⓘ button lists the keys.
 
 ## The rules, and how each is checked
 
-A rule that's *proved* holds for every picture and every day, and the name in brackets after it says where it's claimed. A claim in app.stet covers every control and timer on the page, including any that's added later. A rule that's *only tested* has been tried on examples. The rules in **bold** must always hold, whatever else is changed.
+A rule that's *proved* holds for every picture and every day, and the name in parentheses after it says where it's claimed. A claim in app.stet covers every control and timer on the page, including any that's added later. A rule that's *only tested* has been tried on examples. The rules in **bold** must always hold, whatever else is changed.
 
 ### Acorns and holes
 
@@ -79,7 +79,7 @@ These are only tested:
 
 These are proved, apart from what each says is tested:
 
-- **Chalk is harmless. Chalking, rubbing out, wiping, Undo, Redo, the preview and the forecast never change a hole, an acorn, the ground or the date.** The proved part is that changing the marks changes nothing else (`Oak.redraw`), and nor does any save that changes the chalk and drills no hole (app.stet). The first five of those all edit the oak through one small function (sketching.stet). It's only tested that this function changes only the chalk, and that the preview changes nothing.
+- **Chalk is harmless. Chalking, rubbing out, wiping, Undo, Redo, the preview and the forecast never change a hole, an acorn, the ground or the date.** The proved part is that changing the marks changes nothing else (`Oak.redraw`), and nor does any save that changes the chalk and drills no hole (app.stet). The first five of those all edit the oak through one small function (sketching.stet). It's only tested that this function changes only the chalk, and that the preview and the forecast change nothing.
 - **No tile has both a mark and a hole** (`Oak`). Chalking or rubbing out changes just the tiles that it's given, where a mark replaces another and a hole takes none (`Oak.marks_with`). Drilling a tile by hand removes only the mark that's on it, and a day or a press leaves the sketch as it was (`Oak.drill`, `all_hold`, `Oak.press`).
 - **Drilling the sketch adds exactly the holes that were agreed to, and disturbs no old hole or acorn.** Each has its mark's width, no chalk is left, and the ground and the date don't change. It's refused, and changes nothing, just when the marks aren't those agreed to or the page is at another oak, even one that looks the same. An oak is known by its id and the holes that it had then (`Oak.drill_sketch`). It's only tested that two oaks get different ids.
 - A sketch is only drilled after a yes (app.stet). It's only tested that the question gave that sketch's number of holes.
@@ -99,8 +99,8 @@ These are only tested:
 These are proved, apart from what each says is tested:
 
 - **The oak at a chosen date is just the one that playing on to that date would have given: the same holes, chalk, acorns, ground and saplings.** The proved part is that going to a date gives the very oak that passing each day in turn gives, with or without the bird's pressing, and ends on that date, less than a year on (`days.pass_days_until`). That the clock passes days in the same way is tested, by playing one tab and choosing dates in another.
-- **The wheel goes to just the date that it names.** The proved part is that the oak goes to the date that it's given, if that's in the coming year and isn't the page's today, and otherwise stays as it is (`days.go_on_to`). It's only tested that this is the date in the words. If that date goes by during the press, or has gone by in another tab, the wheel only pauses.
-- **Choosing today's own tile never changes the oak.** That tile stands for today on each of its five days, and any other stands for the first of its days (`dial.day_for`). It's only tested that it still pauses and ends the preview, and that its words are "Pause here", with today's date and year.
+- **The wheel goes to just the date that it names.** The proved part is that the oak goes to the date that it's given, if that's in the coming year and isn't the page's today, and otherwise stays as it is (`days.go_on_to`). It's only tested that this is the date in the words, and that the wheel just pauses if that date goes by during the press, or has gone by in another tab.
+- **Choosing today's own tile never changes the oak.** The proved part is that this tile stands for today on each of its five days, and any other stands for the first of its days (`dial.day_for`). It's only tested that the wheel passes that date on, that it still pauses and ends the preview, and that its words are "Pause here", with today's date and year.
 - **Lighting a tile without choosing it changes nothing in the oak.** The proved part is that the wheel can only change the oak through its code for a click and for Enter (year_wheel.stet). It's only tested that pointing, Tab and the arrows don't choose a date.
 
 These are only tested:

@@ -45,7 +45,7 @@ pub view YearWheel(today: Date) {
   </div>
 }
 
-// The control itself, with the events that only light a tile.
+// The control itself, with all the events that can't change the oak.
 view Dial(picker: date_picker, children: view(), ...svg) {
   <svg
     class="dial"
